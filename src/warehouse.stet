@@ -4,7 +4,7 @@ pub type SlotId = distinct Text
 pub type PalletId = distinct Text
 
 pub type Millimeters = Int where it >= 0
-type Thousandths = Decimal(3)
+pub type Thousandths = Decimal(3)
 pub type Kilograms = Thousandths where it >= 0
 
 pub type Side = left | right

@@ -1,0 +1,112 @@
+// Reads the CSV files. A file with any row that can't be trusted is refused as a whole.
+import csv
+import ./warehouse {
+  Kilograms, Limits, Load, Millimeters, PalletId, Place, Record, Side, Slot, SlotId,
+}
+
+pub data BadInput { message: Text }
+
+// What a scan has in place of a pallet's label when the slot is empty.
+const empty_word = "EMPTY"
+
+// Labels are printed as they are, so they can't hold anything that a terminal would act on.
+type Label = Text
+  where not it.is_empty(), "can't be blank",
+    it.chars.all(char => not char.is_unsafe_to_print()), "can't have control characters"
+
+data SlotRow {
+  slot: Label,
+  aisle: Label,
+  side: Label,
+  bay: u32,
+  level: u32,
+  max_height_mm: Millimeters,
+  max_weight_kg: Kilograms,
+}
+
+data RecordRow { pallet: Label, slot: Label?, height_mm: Millimeters?, weight_kg: Kilograms? }
+
+SlotRow is csv.Csv
+RecordRow is csv.Csv
+
+// Passes each row to `handle`, and adds the row's line number to any failure.
+fn each_row<Row: csv.Csv + Owned>(text: Str, handle: fn(Row) fails BadInput) {
+  {
+    var reader = csv.named_reader(text, ',')
+    reader.rename_columns(name => name.trim().lower_ascii())
+    for column in csv.column_names<Row>() {
+      if not reader.names.has(column) { fail BadInput { message: "there's no {column} column" } }
+    }
+
+    while reader.next() {
+      if reader.row.all(cell => cell.is_blank()) { continue }
+      row = reader.decode<Row>(csv.RecordOptions { trim_cells: true })
+      handle(row) catch e { fail BadInput { message: "line {reader.line}: {e.message}" } }
+    }
+  } catch e {
+    fail match e {
+      csv.ParseError(bad) => BadInput { message: "line {bad.line}: {bad.kind.message()}" }
+      csv.RecordError(bad) => BadInput { message: "line {bad.line}: {bad.column} {bad.message}" }
+      BadInput(bad) => bad
+    }
+  }
+}
+
+fn parse_side(text: Str) -> Side {
+  match text.lower_ascii() {
+    "l" | "left" => :left
+    "r" | "right" => :right
+    else => fail BadInput { message: "side must be L or R" }
+  }
+}
+
+fn listed_slot(label: Str, slots: Map<SlotId, Slot>) -> SlotId {
+  slot = SlotId(label)
+  if not slots.has(slot) {
+    fail BadInput { message: "slot {slot} isn't in the slots file" }
+  }
+
+  slot
+}
+
+pub fn read_slots(text: Str) -> Map<SlotId, Slot> {
+  var slots = Map<SlotId, Slot>(), aisles = Map<Text, Size>(), names = Map<Place, SlotId>()
+  each_row<SlotRow>(text, row => {
+    slot = SlotId(row.slot)
+    if slots.has(slot) { fail BadInput { message: "slot {slot} is listed twice" } }
+
+    aisle = aisles.get_or_insert(row.aisle, aisles.size)
+    place = Place { aisle, side: parse_side(row.side), bay: row.bay, level: row.level }
+    if names.put(place, slot) is some(other) {
+      fail BadInput { message: "slots {other} and {slot} have the same aisle, side, bay and level" }
+    }
+
+    limits = Limits { height: row.max_height_mm, weight: row.max_weight_kg }
+    slots[slot] = Slot { place, limits }
+  })
+
+  slots
+}
+
+// Keeps the largest measure that any of a pallet's rows gives, since that's the safe one. Stock
+// systems write 0 for a measure that was never taken, so that doesn't count as one.
+fn add_measures(edit load: Load, row: RecordRow) {
+  if row.height_mm is some(height) and height > (load.height else 0) { load.height = height }
+  if row.weight_kg is some(weight) and weight > (load.weight else 0) { load.weight = weight }
+}
+
+pub fn read_records(text: Str, slots: Map<SlotId, Slot>) -> Map<PalletId, Record> {
+  var records = Map<PalletId, Record>()
+  each_row<RecordRow>(text, row => {
+    if row.pallet.equals_no_case_ascii(empty_word) {
+      fail BadInput { message: "a pallet can't be called {empty_word}, which marks an empty slot" }
+    }
+
+    blank = Record { load: Load { height: none, weight: none }, booked: [] }
+    edit record = records.get_or_insert(PalletId(row.pallet), blank)
+    add_measures(edit record.load, row)
+    if row.slot is some(label) { record.booked.push_unique(listed_slot(label, slots)) }
+  })
+
+  records
+}

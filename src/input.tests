@@ -1,0 +1,70 @@
+const slots_header = "slot,aisle,side,bay,level,max_height_mm,max_weight_kg\n"
+const records_header = "pallet,slot,height_mm,weight_kg\n"
+
+fn two_slots() -> Map<SlotId, Slot> {
+  read_slots(slots_header + "S1,A,L,1,0,1800,1000\nS2,B,right,2,3,1200,512.5\n")
+}
+
+fn slots_error(rows: Str) -> Text {
+  _ = read_slots(slots_header + rows) catch e { return e.message }
+  "accepted"
+}
+
+fn records(rows: Str) -> Map<PalletId, Record> { read_records(records_header + rows, two_slots()) }
+
+fn records_error(rows: Str) -> Text {
+  _ = records(rows) catch e { return e.message }
+  "accepted"
+}
+
+test "a slot has a place and limits" {
+  expect two_slots().get("S2") == Slot {
+    place: Place { aisle: 1, side: :right, bay: 2, level: 3 },
+    limits: Limits { height: 1200, weight: 512.5 },
+  }
+}
+
+test "a spreadsheet's export is read, whatever its columns' order" {
+  text = "\u{feff}Weight_kg, Pallet ,SKU,slot,height_mm\r\n700, P1 ,\"a,b\",S1,1500\r\n,,,,\r\n"
+  expect read_records(text, two_slots()) == records("P1,S1,1500,700\n")
+}
+
+test "a missing column is refused, even with no rows" {
+  expect read_slots("") fails BadInput { message: "there's no slot column" }
+  expect read_records("pallet,slot,height_mm\n", two_slots()) fails BadInput {
+    message: "there's no weight_kg column",
+  }
+}
+
+test "a slot that can't be trusted is refused" {
+  expect slots_error("S1,A,L,1,0,9,9\nS1,A,L,2,0,9,9\n") == "line 3: slot S1 is listed twice"
+  expect slots_error("S1,A,L,1,0,9,9\nS2,A,left,01,0,9,9\n")
+    == "line 3: slots S1 and S2 have the same aisle, side, bay and level"
+  expect slots_error("S1,A,up,1,0,9,9\n") == "line 2: side must be L or R"
+  expect slots_error(",A,L,1,0,9,9\n") == "line 2: slot can't be blank"
+  expect slots_error("S1,A,L,1,0,9,\n")
+    == "line 2: max_weight_kg is empty, but must be a number with at most 3 decimal places"
+  expect slots_error("S1,A,L,1,0,-9,9\n") == "line 2: max_height_mm must be at least 0"
+  expect slots_error("S1,A,L,1,0,9\n")
+    == "line 2: a row has a different number of cells than the header"
+}
+
+test "a record that can't be trusted is refused" {
+  expect records_error("P1,S9,1,1\n") == "line 2: slot S9 isn't in the slots file"
+  expect records_error("empty,S1,1,1\n")
+    == "line 2: a pallet can't be called EMPTY, which marks an empty slot"
+  expect records_error("P\u{1b}1,S1,1,1\n") == "line 2: pallet can't have control characters"
+  expect records_error("P1,S1,1,-1\n") == "line 2: weight_kg must be at least 0"
+  expect records_error("P1,S1,1,\"1,200\"\n")
+    == "line 2: weight_kg must be a number with at most 3 decimal places"
+}
+
+test "a blank or zero measure is unknown, and a blank slot is no location" {
+  expect records(each("P1,,,\n", "P1, ,0,0.0\n")).get("P1")
+    == Record { load: Load { height: none, weight: none }, booked: [] }
+}
+
+test "a pallet's rows give all of its slots, and its largest measures" {
+  expect records("P1,S1,1500,600\nP1,S2,1400,700\nP1,S1,,\n").get("P1")
+    == Record { load: Load { height: 1500, weight: 700 }, booked: ["S1", "S2"] }
+}
