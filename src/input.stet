@@ -1,5 +1,6 @@
 // Reads the CSV files. A file with any row that can't be trusted is refused as a whole.
 import csv
+import ./racks { Content, Reading }
 import ./warehouse {
   Kilograms, Limits, Load, Millimeters, PalletId, Place, Record, Side, Slot, SlotId,
 }
@@ -25,9 +26,11 @@ data SlotRow {
 }
 
 data RecordRow { pallet: Label, slot: Label?, height_mm: Millimeters?, weight_kg: Kilograms? }
+data ScanRow { slot: Label, pallet: Label? }
 
 SlotRow is csv.Csv
 RecordRow is csv.Csv
+ScanRow is csv.Csv
 
 // Passes each row to `handle`, and adds the row's line number to any failure.
 fn each_row<Row: csv.Csv + Owned>(text: Str, handle: fn(Row) fails BadInput) {
@@ -109,4 +112,19 @@ pub fn read_records(text: Str, slots: Map<SlotId, Slot>) -> Map<PalletId, Record
   })
 
   records
+}
+
+// A row with no pallet is a line of the count sheet that nobody filled in, so it's not a reading.
+pub fn read_scan(text: Str, slots: Map<SlotId, Slot>) -> List<Reading> {
+  var scan = List<Reading>()
+  each_row<ScanRow>(text, row => {
+    slot = listed_slot(row.slot, slots)
+    if row.pallet is some(label) { scan.push((slot, parse_content(label))) }
+  })
+
+  scan
+}
+
+fn parse_content(label: Str) -> Content {
+  if label.equals_no_case_ascii(empty_word) { :empty } else { :pallet(PalletId(label)) }
 }

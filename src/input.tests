@@ -68,3 +68,14 @@ test "a pallet's rows give all of its slots, and its largest measures" {
   expect records("P1,S1,1500,600\nP1,S2,1400,700\nP1,S1,,\n").get("P1")
     == Record { load: Load { height: 1500, weight: 700 }, booked: ["S1", "S2"] }
 }
+
+test "a scan's blank cell isn't an empty slot" {
+  expect read_scan("slot,pallet\nS1,\nS1, \nS2,Empty\nS1,P1\n", two_slots())
+    == [("S2", :empty), ("S1", :pallet("P1"))]
+}
+
+test "a scan of a slot that doesn't exist is refused" {
+  expect read_scan("slot,pallet\nS9,P1\n", two_slots()) fails BadInput {
+    message: "line 2: slot S9 isn't in the slots file",
+  }
+}
