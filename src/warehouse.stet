@@ -64,3 +64,9 @@ pub fn Warehouse.is_overloaded(self, slot: SlotId, pallet: PalletId) -> Bool {
     and @records.get(pallet) is some(record)
     and record.load.exceeds(rack.limits)
 }
+
+pub fn Warehouse.slot(self, slot: SlotId) -> Slot {
+  @slots.get(slot) else panic("the input only names slots that are in the slots file")
+}
+
+pub fn Warehouse.place(self, slot: SlotId) -> Place { @slot(slot).place }

@@ -1,0 +1,67 @@
+// Builds warehouses for tests from a few words.
+import ./racks { Racks, Reading }
+import ./warehouse { Limits, Load, PalletId, Place, Record, Slot, SlotId, Warehouse }
+
+// A slot's name gives its aisle, side, bay and level, as in AL20. Level 0 holds any pallet. Level 1
+// is too weak for a heavy one, level 2 is too low for a tall one, and level 3 is both.
+fn slots() -> Map<SlotId, Slot> {
+  var all = Map<SlotId, Slot>()
+  for aisle, letter in ["A", "B"] {
+    for side in ["L", "R"] {
+      for bay in 0..10 {
+        for level in 0..4 {
+          all[SlotId("{letter}{side}{bay}{level}")] = Slot {
+            place: Place {
+              aisle,
+              side: if side == "L" { :left } else { :right },
+              bay: u32(bay),
+              level: u32(level),
+            },
+            limits: Limits {
+              height: if level >= 2 { 1200 } else { 2000 },
+              weight: if level % 2 == 1 { 500 } else { 1000 },
+            },
+          }
+        }
+      }
+    }
+  }
+
+  all
+}
+
+// A pallet is small and light, unless its name says that it's tall, heavy or unmeasured.
+fn load(name: Str) -> Load {
+  Load {
+    height: if name.contains("unmeasured") {
+      none
+    } else if name.contains("tall") {
+      1800
+    } else {
+      1000
+    },
+    weight: if name.contains("heavy") { 900 } else { 300 },
+  }
+}
+
+// Reads bookings such as "AL10=a AL20=heavy =b", where b has no location.
+pub fn warehouse(bookings: Str) -> Warehouse {
+  var records = Map<PalletId, Record>()
+  for word in bookings.words() {
+    (slot, some(name)) = word.cut('=') else panic("a booking is SLOT=PALLET")
+    edit record = records.get_or_insert(PalletId(name), Record { load: load(name), booked: [] })
+    if slot != "" { record.booked.push(SlotId(slot)) }
+  }
+
+  Warehouse { slots: slots(), records }
+}
+
+// Reads a scan such as "AL10=a AL20", where AL20 is empty.
+pub fn scan(readings: Str) -> List<Reading> {
+  readings.words().map(word => match word.cut('=') {
+    (slot, some(name)) => (SlotId(slot), :pallet(PalletId(name)))
+    (slot, none) => (SlotId(slot), :empty)
+  })
+}
+
+pub fn racks(readings: Str) -> Racks { Racks.from_scan(scan(readings)) }
