@@ -47,3 +47,5 @@ pub fn Racks.from_scan(scan: [Reading]) -> Racks {
 }
 
 pub fn Racks.is_empty_at(self, slot: SlotId) -> Bool { @contents.get(slot) == :empty }
+
+pub fn Racks.has_found(self, pallet: PalletId) -> Bool { @standing.has(pallet) }

@@ -1,0 +1,177 @@
+// Works out how the records have to change to agree with the racks.
+import ./pairs { undisputed }
+import ./racks { Racks }
+import ./warehouse { PalletId, SlotId, Warehouse }
+
+// A correction replaces all of a pallet's bookings, with one slot or with no location.
+pub data Correction { to: SlotId? }
+pub type Corrections = Map<PalletId, Correction>
+
+pub spec fn was_booked(warehouse: Warehouse, pallet: PalletId, slot: SlotId) -> Bool {
+  warehouse.records.get(pallet) is some(record) and record.booked.has(slot)
+}
+
+// Whether the records put the pallet in the slot once the corrections have been made.
+pub spec fn ends_booked(
+  warehouse: Warehouse,
+  corrections: Corrections,
+  pallet: PalletId,
+  slot: SlotId,
+) -> Bool {
+  if corrections.get(pallet) is some(correction) {
+    correction.to == slot
+  } else {
+    was_booked(warehouse, pallet, slot)
+  }
+}
+
+pub fn correct(warehouse: Warehouse, racks: Racks) -> Corrections {
+  // No pallet has two locations.
+  claim every pallet: PalletId, one: SlotId, other: SlotId {
+    if ends_booked(warehouse, result, pallet, one)
+        and ends_booked(warehouse, result, pallet, other) {
+      one == other
+    }
+  }
+
+  // No slot has two pallets.
+  claim every slot: SlotId, one: PalletId, other: PalletId {
+    if ends_booked(warehouse, result, one, slot) and ends_booked(warehouse, result, other, slot) {
+      one == other
+    }
+  }
+
+  // A pallet is only rebooked where it stands, and only if that slot can hold it.
+  claim every pallet, correction in result {
+    if correction.to is some(slot) and not was_booked(warehouse, pallet, slot) {
+      racks.standing.get(pallet) == slot and warehouse.can_hold(slot, pallet)
+    }
+  }
+
+  // Every pallet that stands in a slot that can hold it is booked there.
+  claim every pallet, slot in racks.standing {
+    if warehouse.can_hold(slot, pallet) { ends_booked(warehouse, result, pallet, slot) }
+  }
+
+  // No booking disagrees with what's known of its slot or its pallet.
+  claim every pallet: PalletId, slot: SlotId {
+    if ends_booked(warehouse, result, pallet, slot)
+        and (racks.contents.has(slot) or racks.has_found(pallet)) {
+      racks.contents.get(slot) == :pallet(pallet)
+    }
+  }
+
+  // A record that's right is left alone.
+  claim every pallet, record in warehouse.records {
+    if record.booked is [slot] and racks.standing.get(pallet) == slot { not result.has(pallet) }
+  }
+
+  // Nothing is taken off a slot just because it wasn't scanned.
+  claim every pallet, record in warehouse.records {
+    if record.booked is [slot] and not racks.contents.has(slot) and not racks.has_found(pallet) {
+      not result.has(pallet)
+        or any other: PalletId { other != pallet and was_booked(warehouse, other, slot) }
+    }
+  }
+
+  changes_to_reach(warehouse, true_locations(warehouse, racks))
+}
+
+// Returns a correction for each record that differs from `locations`.
+fn changes_to_reach(warehouse: Warehouse, locations: Map<PalletId, SlotId>) -> Corrections {
+  claim every pallet: PalletId, slot: SlotId {
+    ends_booked(warehouse, result, pallet, slot)
+      == (warehouse.records.has(pallet) and locations.get(pallet) == slot)
+  }
+
+  claim every pallet, record in warehouse.records {
+    if record.booked is [slot] and locations.get(pallet) == slot { not result.has(pallet) }
+  }
+
+  var corrections = Corrections()
+  for pallet, record in warehouse.records {
+    to: SlotId? = locations.get(pallet)
+    is_right = if to is some(slot) { record.booked == [slot] } else { record.booked.is_empty() }
+    if not is_right { corrections[pallet] = Correction { to } }
+  }
+
+  corrections
+}
+
+// Returns where each pallet should be booked, leaving out those that should have no location.
+fn true_locations(warehouse: Warehouse, racks: Racks) -> Map<PalletId, SlotId> {
+  claim every pallet: PalletId, slot: SlotId {
+    (result.get(pallet) == slot)
+      == (is_trusted(warehouse, racks, pallet, slot)
+        or is_confirmed(warehouse, racks, pallet, slot))
+  }
+
+  var locations = trusted_bookings(warehouse, racks)
+  for pallet, slot in racks.standing {
+    invariant every some_pallet: PalletId, some_slot: SlotId {
+      (locations.get(some_pallet) == some_slot)
+        == (is_trusted(warehouse, racks, some_pallet, some_slot)
+          or (not _rest.has(some_pallet)
+            and is_confirmed(warehouse, racks, some_pallet, some_slot)))
+    }
+
+    record = warehouse.records.get(pallet) else continue
+    if record.booked.has(slot) or warehouse.can_hold(slot, pallet) { locations[pallet] = slot }
+  }
+
+  locations
+}
+
+// The pallet stands in the slot, and either is booked there already or may be.
+spec fn is_confirmed(warehouse: Warehouse, racks: Racks, pallet: PalletId, slot: SlotId) -> Bool {
+  racks.standing.get(pallet) == slot
+    and (was_booked(warehouse, pallet, slot) or warehouse.can_hold(slot, pallet))
+}
+
+// The scan neither confirms nor contradicts this booking.
+spec fn is_unchecked(warehouse: Warehouse, racks: Racks, pallet: PalletId, slot: SlotId) -> Bool {
+  was_booked(warehouse, pallet, slot)
+    and not racks.has_found(pallet)
+    and not racks.contents.has(slot)
+}
+
+// An unchecked booking is trusted unless another has the same pallet or the same slot.
+spec fn is_trusted(warehouse: Warehouse, racks: Racks, pallet: PalletId, slot: SlotId) -> Bool {
+  is_unchecked(warehouse, racks, pallet, slot)
+    and (every other: SlotId {
+      other == slot or not is_unchecked(warehouse, racks, pallet, other)
+    })
+    and (every other: PalletId {
+      other == pallet or not is_unchecked(warehouse, racks, other, slot)
+    })
+}
+
+fn unchecked_bookings(warehouse: Warehouse, racks: Racks) -> List<(PalletId, SlotId)> {
+  claim every pallet: PalletId, slot: SlotId {
+    result.has((pallet, slot)) == is_unchecked(warehouse, racks, pallet, slot)
+  }
+
+  var bookings = List<(PalletId, SlotId)>()
+  for pallet, record in warehouse.records {
+    invariant every done: PalletId, slot: SlotId {
+      bookings.has((done, slot))
+        == (not _rest.has(done) and is_unchecked(warehouse, racks, done, slot))
+    }
+
+    if racks.has_found(pallet) { continue }
+    unknown_slots = record.booked.filter(slot => not racks.contents.has(slot))
+    bookings.append(unknown_slots.map(slot => (pallet, slot)))
+  }
+
+  bookings
+}
+
+fn trusted_bookings(warehouse: Warehouse, racks: Racks) -> Map<PalletId, SlotId> {
+  claim every pallet: PalletId, slot: SlotId {
+    (result.get(pallet) == slot) == is_trusted(warehouse, racks, pallet, slot)
+  }
+
+  bookings = unchecked_bookings(warehouse, racks)
+  only_pallet = undisputed(bookings.map(((pallet, slot)) => (slot, pallet)))
+  undisputed(bookings).filter((pallet, slot) => only_pallet.get(slot) == pallet)
+}

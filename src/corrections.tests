@@ -1,0 +1,40 @@
+import ./sketch
+
+fn corrected(bookings: Str, readings: Str) -> Text {
+  correct(sketch.warehouse(bookings), sketch.racks(readings))
+    .map((pallet, correction) => "{pallet}>{correction.to else "none"}")
+    .join(" ")
+}
+
+test "pallets are rebooked where they stand" {
+  expect corrected("AL10=a AL11=b AL20=c =d", "AL10=b AL11=a AL20=c AL30=d")
+    == "a>AL11 b>AL10 d>AL30"
+}
+
+test "a pallet isn't rebooked to a slot that isn't known to hold it" {
+  pallet = each("heavy", "tall", "unmeasured")
+  expect corrected("AL10={pallet}", "AL13={pallet}") == "{pallet}>none"
+}
+
+test "an unmeasured pallet keeps the slot that it's booked and found in" {
+  expect corrected("AL10=unmeasured", "AL10=unmeasured") == ""
+}
+
+test "a pallet loses its slot if that's empty or holds something else" {
+  expect corrected("AL10=a", each("AL10", "AL10=stranger")) == "a>none"
+}
+
+test "a pallet keeps a slot that wasn't scanned, or whose scan is in doubt" {
+  expect corrected("AL10=a", each("", "AL20", "AL10 AL10=b", "AL10=a AL20=a")) == ""
+}
+
+test "the scan settles a double booking" {
+  expect corrected("AL10=a AL20=a", each("AL10=a", "AL20")) == "a>AL10"
+  expect corrected("AL10=a AL10=b", "AL10=a") == "b>none"
+  expect corrected("AL10=a AL10=b", "AL20=b") == "b>AL20"
+}
+
+test "a double booking that the scan doesn't settle is cleared" {
+  expect corrected("AL10=a AL20=a", "") == "a>none"
+  expect corrected("AL10=a AL10=b", "") == "a>none b>none"
+}
