@@ -1,3 +1,4 @@
+import ./racks { Move }
 import ./sketch
 
 fn corrected(bookings: Str, readings: Str) -> Text {
@@ -37,4 +38,10 @@ test "the scan settles a double booking" {
 test "a double booking that the scan doesn't settle is cleared" {
   expect corrected("AL10=a AL20=a", "") == "a>none"
   expect corrected("AL10=a AL10=b", "") == "a>none b>none"
+}
+
+test "a pallet on the floor has no location, even if its slot wasn't scanned" {
+  var racks = sketch.racks("AL11=heavy")
+  expect racks.carry_out(Move { pallet: "heavy", from: :slot("AL11"), to: :floor })
+  expect correct(sketch.warehouse("AL10=heavy"), racks).get("heavy") == Correction { to: none }
 }

@@ -1,4 +1,4 @@
-// What's known to be in the racks.
+// What's known to be in the racks, and how a driver's move changes that.
 import ./pairs { undisputed }
 import ./warehouse { PalletId, SlotId }
 
@@ -7,16 +7,21 @@ pub type Content = empty | pallet(PalletId)
 // One row of a scan.
 pub type Reading = (SlotId, Content)
 
+pub type Spot = slot(SlotId) | floor
+pub data Move { pallet: PalletId, from: Spot, to: Spot }
+
 // A slot is left out if it wasn't scanned, or if the scan contradicts itself about the slot or
 // about the pallet in it. Nothing is known of such a slot.
 pub type Racks {
   pub readonly contents: Map<SlotId, Content>,
   pub readonly standing: Map<PalletId, SlotId>,
+  pub readonly on_floor: Set<PalletId> = Set(),
 }
   claim every pallet, slot in @standing { @contents.get(slot) == :pallet(pallet) }
   claim every slot, content in @contents {
     if content is :pallet(pallet) { @standing.get(pallet) == slot }
   }
+  claim every pallet in @on_floor { not @standing.has(pallet) }
 
 pub fn Racks.from_scan(scan: [Reading]) -> Racks {
   // All that's known of a slot was read there, and no other reading of the slot disagrees.
@@ -24,6 +29,8 @@ pub fn Racks.from_scan(scan: [Reading]) -> Racks {
   claim every reading in scan {
     not result.contents.has(reading.0) or result.contents.get(reading.0) == reading.1
   }
+
+  claim result.on_floor.is_empty()
 
   // A pallet that was read in two slots isn't known to be in either.
   claim every reading in scan {
@@ -48,4 +55,44 @@ pub fn Racks.from_scan(scan: [Reading]) -> Racks {
 
 pub fn Racks.is_empty_at(self, slot: SlotId) -> Bool { @contents.get(slot) == :empty }
 
-pub fn Racks.has_found(self, pallet: PalletId) -> Bool { @standing.has(pallet) }
+pub fn Racks.has_found(self, pallet: PalletId) -> Bool { @spot_of(pallet) is not none }
+
+pub fn Racks.spot_of(self, pallet: PalletId) -> Spot? {
+  if @standing.get(pallet) is some(slot) { return :slot(slot) }
+  if @on_floor.has(pallet) { :floor } else { none }
+}
+
+// Returns false, and changes nothing, if a driver couldn't be sure of making this move.
+pub fn Racks.carry_out(edit self, move: Move) -> Bool {
+  claim result
+    == ((old self).spot_of(move.pallet) == move.from
+      and (if move.to is :slot(slot) { (old @contents).get(slot) == :empty } else { true }))
+  claim if result { @spot_of(move.pallet) == move.to } else { identical(self, old self) }
+  claim every other: PalletId {
+    other == move.pallet or @spot_of(other) == (old self).spot_of(other)
+  }
+
+  // No move tells us anything about a slot that wasn't scanned.
+  claim every slot: SlotId { @contents.has(slot) == (old @contents).has(slot) }
+
+  if @spot_of(move.pallet) != move.from { return false }
+  if move.to is :slot(slot) and not @is_empty_at(slot) { return false }
+
+  match move.from {
+    :slot(slot) => {
+      @contents[slot] = :empty
+      @standing.swap_remove(move.pallet)
+    }
+    :floor => @on_floor.swap_remove(move.pallet)
+  }
+
+  match move.to {
+    :slot(slot) => {
+      @contents[slot] = :pallet(move.pallet)
+      @standing[move.pallet] = slot
+    }
+    :floor => @on_floor.add(move.pallet)
+  }
+
+  true
+}

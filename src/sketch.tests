@@ -1,5 +1,5 @@
 // Builds warehouses for tests from a few words.
-import ./racks { Racks, Reading }
+import ./racks { Move, Racks, Reading, Spot }
 import ./warehouse { Limits, Load, PalletId, Place, Record, Slot, SlotId, Warehouse }
 
 // A slot's name gives its aisle, side, bay and level, as in AL20. Level 0 holds any pallet. Level 1
@@ -65,3 +65,12 @@ pub fn scan(readings: Str) -> List<Reading> {
 }
 
 pub fn racks(readings: Str) -> Racks { Racks.from_scan(scan(readings)) }
+
+// Writes moves as in "a:AL10>floor b:AL20>AL10".
+pub fn moves_text(moves: [Move]) -> Text {
+  moves.map(move => "{move.pallet}:{spot_text(move.from)}>{spot_text(move.to)}").join(" ")
+}
+
+fn spot_text(spot: Spot) -> Text {
+  if spot is :slot(slot) { Text(slot) } else { "floor" }
+}
