@@ -1,0 +1,43 @@
+import ./moves
+import ./sketch
+
+fn planned(bookings: Str, readings: Str) -> Text {
+  racks = sketch.racks(readings)
+  sketch.moves_text(moves.in_order(racks, choose(sketch.warehouse(bookings), racks)))
+}
+
+test "a pallet that its slot can hold doesn't move" {
+  expect planned("AL10=a AL11=b AL20=heavy", "AL10=b AL11=a AL20 AL22=heavy") == ""
+}
+
+test "a pallet that isn't known to be too much doesn't move" {
+  expect planned("AL10=unmeasured", "AL10 AL13=unmeasured AL23=stranger") == ""
+}
+
+test "a pallet goes back to its recorded slot, though another is nearer" {
+  expect planned("AL90=heavy", "AL10 AL11=heavy AL90") == "heavy:AL11>AL90"
+}
+
+test "a recorded slot isn't used unless it was scanned" {
+  expect planned("AL10=heavy", "AL11=heavy AL90") == "heavy:AL11>AL90"
+  expect planned("AL10=heavy", "AL11=heavy") == "heavy:AL11>floor"
+}
+
+test "a pallet has to leave even its recorded slot, if it's too much for that" {
+  expect planned("AL52=tall", "AL52=tall AL53 AL10 AR71 BL50") == "tall:AL52>AR71"
+}
+
+test "a recorded slot is kept for its own pallet" {
+  expect planned("AL10=heavy1 AL20=heavy2", "AL11=heavy1 AL20 AL91=heavy2 BR90")
+    == "heavy1:AL11>BR90 heavy2:AL91>AL20"
+}
+
+test "two pallets that can't stay are swapped back" {
+  expect planned("AL11=tall AL12=heavy", "AL11=heavy AL12=tall")
+    == "heavy:AL11>floor tall:AL12>AL11 heavy:floor>AL12"
+}
+
+test "a pallet that's too heavy, and of unknown height, goes to the floor" {
+  expect planned("AL10=heavy_unmeasured", "AL10 AL11=heavy_unmeasured")
+    == "heavy_unmeasured:AL11>floor"
+}
