@@ -5,8 +5,7 @@ import cli
 import io
 import system
 import ./input { BadInput }
-import ./mismatches
-import ./racks { Racks }
+import ./plan
 import ./report
 import ./warehouse { Warehouse }
 
@@ -38,12 +37,11 @@ fn run(options: Options) -> Outcome {
   slots = read_file(options.slots, text => input.read_slots(text))
   records = read_file(options.records, text => input.read_records(text, slots))
   scan = read_file(options.scan, text => input.read_scan(text, slots))
-  site = Warehouse { slots, records }
+  warehouse = Warehouse { slots, records }
 
-  scanned = Racks.from_scan(scan)
-  found = mismatches.explain(site, scanned)
-  io.with_stdout(add => add(report.for_everyone(site, scanned, found)))
-  if found.is_empty() { :all_in_order } else { :work_to_do }
+  work = plan.make(warehouse, scan)
+  io.with_stdout(add => add(report.for_everyone(warehouse, work)))
+  if work.has_work() { :work_to_do } else { :all_in_order }
 }
 
 fn report_error(outcome: Outcome, message: Str) -> u8 {

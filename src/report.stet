@@ -1,16 +1,23 @@
 // Puts the findings into words.
 import unicode
 import ./mismatches { Mismatch }
-import ./racks { Racks }
-import ./warehouse { Warehouse }
+import ./plan { Plan }
+import ./racks { Move, Spot }
+import ./warehouse { Kilograms, PalletId, SlotId, Warehouse }
 
-pub fn for_everyone(warehouse: Warehouse, racks: Racks, found: [Mismatch]) -> Text {
-  coverage(warehouse, racks) + what_happened(found)
+pub fn for_everyone(warehouse: Warehouse, plan: Plan) -> Text {
+  summary(warehouse, plan)
+    + what_happened(plan.mismatches)
+    + moves(warehouse, plan)
+    + corrections(warehouse, plan)
 }
 
-fn coverage(warehouse: Warehouse, racks: Racks) -> Text {
+fn summary(warehouse: Warehouse, plan: Plan) -> Text {
   all_slots = warehouse.slots.size.with_noun("slot", "slots")
-  "The scan shows what is in {racks.contents.size.with_commas()} of {all_slots}.\n"
+  move_count = plan.moves.size.with_noun("move", "moves")
+  correction_count = plan.corrections.size.with_noun("correction", "corrections")
+  "The scan shows what is in {plan.racks.contents.size.with_commas()} of {all_slots}.\n"
+    + "To do: {move_count}, {correction_count}.\n"
 }
 
 // Returns nothing if there are no rows.
@@ -42,4 +49,69 @@ fn name_of(mismatch: Mismatch) -> Text {
     :next_bay => "Next bay"
     :elsewhere => "Elsewhere"
   }
+}
+
+fn moves(warehouse: Warehouse, plan: Plan) -> Text {
+  var rows = List<List<Text>>()
+  for index, move in plan.moves {
+    rows.push([
+      "{index + 1}.",
+      "{move.pallet}",
+      "from {spot_name(move.from)}",
+      "to {spot_name(move.to)}",
+      reason_to_move(move, warehouse, plan),
+    ])
+  }
+
+  section("DRIVERS: make these moves, in this order", rows)
+}
+
+fn spot_name(spot: Spot) -> Text {
+  if spot is :slot(slot) { "{slot}" } else { "the floor" }
+}
+
+fn reason_to_move(move: Move, warehouse: Warehouse, plan: Plan) -> Text {
+  :slot(from) = move.from else return "was set down earlier"
+  reason = excess(move.pallet, from, warehouse)
+  if move.to is not :floor { return reason }
+  if not plan.racks.on_floor.has(move.pallet) { return "{reason}; set it down for now" }
+  "{reason}; no free slot is known to hold it"
+}
+
+// Says which of the slot's limits the pallet is over.
+fn excess(pallet: PalletId, slot: SlotId, warehouse: Warehouse) -> Text {
+  load = warehouse.record(pallet).load
+  limits = warehouse.slot(slot).limits
+  var parts = List<Text>()
+  if load.is_too_heavy(limits) and load.weight is some(weight) {
+    parts.push("too heavy ({kilograms(weight)}, limit {kilograms(limits.weight)})")
+  }
+
+  if load.is_too_tall(limits) and load.height is some(height) {
+    parts.push("too tall ({height} mm, limit {limits.height} mm)")
+  }
+
+  parts.join(" and ")
+}
+
+fn kilograms(weight: Kilograms) -> Text { "{weight.text().without_trailing_zeros()} kg" }
+
+fn corrections(warehouse: Warehouse, plan: Plan) -> Text {
+  moved = Set.of(plan.moves.map(move => move.pallet))
+  rows = plan.corrections.map((pallet, correction) => {
+    row: List<Text> = [
+      "{pallet}",
+      "from {locations(warehouse.record(pallet).booked)}",
+      "to {if correction.to is some(slot) { "{slot}" } else { no_location }}",
+    ]
+    if moved.has(pallet) { row + ["once it has been moved"] } else { row }
+  })
+
+  section("OFFICE: post these corrections together, after any moves", rows)
+}
+
+const no_location = "no location"
+
+fn locations(slots: [SlotId]) -> Text {
+  if slots.is_empty() { no_location } else { slots.map(slot => "{slot}").join(" and ") }
 }

@@ -70,3 +70,7 @@ pub fn Warehouse.slot(self, slot: SlotId) -> Slot {
 }
 
 pub fn Warehouse.place(self, slot: SlotId) -> Place { @slot(slot).place }
+
+pub fn Warehouse.record(self, pallet: PalletId) -> read Record {
+  @records.get(pallet) else panic("only pallets that are on record are moved or corrected")
+}

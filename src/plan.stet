@@ -1,0 +1,85 @@
+// Turns a scan into moves and corrections. The search for moves isn't proved, so each move that it
+// proposes is rehearsed here, and the corrections are worked out from how the racks end up.
+import ./corrections { Corrections, ends_booked, was_booked }
+import ./destinations
+import ./mismatches { Mismatch }
+import ./moves
+import ./racks { Move, Racks, Reading }
+import ./warehouse { PalletId, SlotId, Warehouse }
+
+// `racks` is how they'll be after the moves.
+pub data Plan {
+  mismatches: List<Mismatch>,
+  moves: List<Move>,
+  racks: Racks,
+  corrections: Corrections,
+}
+
+spec fn was_scanned(scan: [Reading], slot: SlotId) -> Bool {
+  any reading in scan { reading.0 == slot }
+}
+
+pub fn make(warehouse: Warehouse, scan: [Reading]) -> Plan {
+  // A driver is only sent to a slot that was scanned, and that can hold the pallet.
+  claim every move in result.moves {
+    if move.to is :slot(slot) {
+      was_scanned(scan, slot) and warehouse.can_hold(slot, move.pallet)
+    }
+  }
+
+  // The same goes for every new booking.
+  claim every pallet: PalletId, slot: SlotId {
+    if ends_booked(warehouse, result.corrections, pallet, slot)
+        and not was_booked(warehouse, pallet, slot) {
+      was_scanned(scan, slot) and warehouse.can_hold(slot, pallet)
+    }
+  }
+
+  // Two bookings have the same pallet just when they have the same slot.
+  claim every pallet: PalletId, slot: SlotId, other_pallet: PalletId, other_slot: SlotId {
+    if ends_booked(warehouse, result.corrections, pallet, slot)
+        and ends_booked(warehouse, result.corrections, other_pallet, other_slot) {
+      (pallet == other_pallet) == (slot == other_slot)
+    }
+  }
+
+  scanned = Racks.from_scan(scan)
+  proposed = moves.in_order(scanned, destinations.choose(warehouse, scanned))
+  racks = rehearse(proposed, warehouse, scanned) else panic("the planned moves aren't safe")
+  Plan {
+    mismatches: mismatches.explain(warehouse, scanned),
+    moves: proposed,
+    racks,
+    corrections: corrections.correct(warehouse, racks),
+  }
+}
+
+// Returns the racks after the moves, or none if a move is unsafe or a slot is left overloaded.
+fn rehearse(proposed: [Move], warehouse: Warehouse, scanned: Racks) -> Racks? {
+  claim if result is not none {
+    every move in proposed {
+      if move.to is :slot(slot) {
+        scanned.contents.has(slot) and warehouse.can_hold(slot, move.pallet)
+      }
+    }
+  }
+
+  claim if result is some(racks) {
+    every slot: SlotId { racks.contents.has(slot) == scanned.contents.has(slot) }
+  }
+
+  claim if result is some(racks) {
+    every pallet, slot in racks.standing { not warehouse.is_overloaded(slot, pallet) }
+  }
+
+  var racks = scanned
+  for move in proposed {
+    if move.to is :slot(slot) and not warehouse.can_hold(slot, move.pallet) { return none }
+    if not racks.carry_out(move) { return none }
+  }
+
+  if racks.standing.any((pallet, slot) => warehouse.is_overloaded(slot, pallet)) { return none }
+  racks
+}
+
+pub fn Plan.has_work(self) -> Bool { not @moves.is_empty() or not @corrections.is_empty() }

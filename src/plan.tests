@@ -1,0 +1,24 @@
+import ./sketch
+
+test "a moved pallet is booked where it ends up, and the rest where they stand" {
+  plan = make(sketch.warehouse("AL10=heavy AL11=a"), sketch.scan("AL10=a AL11=heavy AL20"))
+  expect sketch.moves_text(plan.moves) == "heavy:AL11>AL20"
+  expect plan.corrections.map((pallet, correction) => (pallet, correction.to))
+    == [("heavy", "AL20"), ("a", "AL10")]
+}
+
+test "a pallet that goes back to its recorded slot needs no correction" {
+  plan = make(sketch.warehouse("AL10=heavy"), sketch.scan("AL10 AL11=heavy"))
+  expect plan.has_work() and plan.corrections.is_empty()
+}
+
+test "the rehearsal refuses a slot that's too weak, full or unscanned, and doing nothing" {
+  warehouse = sketch.warehouse("AL10=heavy AL20=a")
+  racks = sketch.racks("AL10 AL11=heavy AL20=a AL21")
+  move = Move { pallet: "heavy", from: :slot("AL11"), to: :slot("AL10") }
+  expect rehearse([move], warehouse, racks) is not none
+  expect rehearse([], warehouse, racks) is none
+  for slot in ["AL21", "AL20", "AL30"] {
+    expect rehearse([Move { ..move, to: :slot(SlotId(slot)) }], warehouse, racks) is none
+  }
+}
