@@ -7,11 +7,14 @@ import ./warehouse { Limits, PalletId, Place, Slot, SlotId, Warehouse }
 // are the slots that it's booked in.
 data Mover { pallet: PalletId, from: SlotId, place: Place, needs: Limits, homes: List<SlotId> }
 
+data Given { slot: Slot, to: Mover }
+
 // The slots that a pallet may be sent to, and who has been given each so far.
-type Allocation { free: Map<SlotId, Slot> = Map(), given: Map<SlotId, Mover> = Map() }
+type Allocation { free: Map<SlotId, Slot> = Map(), given: Map<SlotId, Given> = Map() }
 
 // A pallet that's too much for its slot goes back to its recorded one if it can, since its record
-// then stays as it is. Failing that it goes to the nearest that can hold it, or else to the floor.
+// then stays as it is. Failing that it goes to the nearest that can hold it, if need be by
+// making room. The floor is the last resort.
 pub fn choose(warehouse: Warehouse, racks: Racks) -> Destinations {
   var destinations = Destinations(), allocation = Allocation {}, waiting = List<Mover>()
   for id, slot in warehouse.slots {
@@ -26,10 +29,31 @@ pub fn choose(warehouse: Warehouse, racks: Racks) -> Destinations {
   }
 
   waiting.retain(mover => not allocation.send_home(mover))
-  waiting.retain(mover => not allocation.send_nearby(mover))
+  allocation.send_all(edit waiting)
 
-  for slot, mover in allocation.given { destinations[mover.pallet] = :slot(slot) }
+  // Only now are safe pallets considered, since each one that moves makes the list longer.
+  if not waiting.is_empty() {
+    for stray in safe_strays(warehouse, racks) {
+      allocation.given[stray.from] = Given { slot: warehouse.slot(stray.from), to: stray }
+    }
+
+    allocation.send_all(edit waiting)
+  }
+
+  for slot, given in allocation.given {
+    if slot != given.to.from { destinations[given.to.pallet] = :slot(slot) }
+  }
+
   destinations
+}
+
+// Returns the pallets that could be rebooked where they stand, but may give way to one that can't.
+fn safe_strays(warehouse: Warehouse, racks: Racks) -> List<Mover> {
+  warehouse.slots.filter_map((id, _) => {
+    :pallet(pallet) = try racks.contents.get(id) else return none
+    mover = try mover_at(id, pallet, warehouse)
+    if warehouse.can_hold(id, pallet) and not mover.homes.has(id) { mover } else { none }
+  })
 }
 
 // Returns none if the pallet lacks a measure, since no slot is then known to hold it.
@@ -44,7 +68,9 @@ fn is_within(needs: Limits, limits: Limits) -> Bool {
 }
 
 // Changing aisles takes longest, then driving along one, then lifting, then turning around.
-fn distance(from: Place, to: Place) -> (Int, Int, Int, Bool) {
+type Distance = (Int, Int, Int, Bool)
+
+fn distance(from: Place, to: Place) -> Distance {
   aisles = (to.aisle - from.aisle).abs()
   bays = (Int(to.bay) - Int(from.bay)).abs()
   levels = (Int(to.level) - Int(from.level)).abs()
@@ -52,29 +78,48 @@ fn distance(from: Place, to: Place) -> (Int, Int, Int, Bool) {
 }
 
 fn Allocation.free_home(self, mover: Mover) -> SlotId? {
-  mover.homes.first_where(
-    home => @free.get(home) is some(slot) and is_within(mover.needs, slot.limits)
-  )
+  mover.homes.first_where(home => {
+    @free.get(home) is some(slot) and is_within(mover.needs, slot.limits)
+  })
 }
 
-fn Allocation.nearest_free(self, mover: Mover) -> SlotId? {
-  var nearest: (SlotId, Place)? = none
-  for id, slot in @free {
-    if not is_within(mover.needs, slot.limits) { continue }
-    if nearest is some((_, best))
-        and distance(mover.place, best) <= distance(mover.place, slot.place) {
-      continue
-    }
+fn Allocation.best_free(self, mover: Mover) -> SlotId? {
+  @free_home(mover) else nearest(mover, @free, slot => slot)
+}
 
-    nearest = (id, slot.place)
+// Returns the best slot to take from another pallet, leaving out those that aren't worth trying.
+fn Allocation.best_given(self, mover: Mover, tried: Tried) -> SlotId? {
+  home = mover.homes.first_where(slot => {
+    @given.get(slot) is some(given)
+      and is_within(mover.needs, given.slot.limits)
+      and not tried.rules_out(given.to)
+  })
+
+  home
+    else nearest(mover, @given, given => if tried.rules_out(given.to) { none } else { given.slot })
+}
+
+// Returns the nearest slot that can hold the pallet, of those that `offer` returns.
+fn nearest<T>(mover: Mover, candidates: Map<SlotId, T>, offer: fn(T) -> Slot?) -> SlotId? {
+  var best: (Size, Distance)? = none
+  for at in 0..candidates.size {
+    slot = offer(candidates.value_at(at)) else continue
+    if not is_within(mover.needs, slot.limits) { continue }
+    away = distance(mover.place, slot.place)
+    if best is some((_, least)) and least <= away { continue }
+    best = (at, away)
   }
 
-  (try nearest).0
+  candidates.key_at((try best).0)
 }
 
+// Gives the pallet a slot that's free, or takes one from another pallet.
 fn Allocation.give(edit self, slot: SlotId, mover: Mover) {
-  @free.swap_remove(slot)
-  @given[slot] = mover
+  if @free.swap_remove(slot) is some(free) {
+    @given[slot] = Given { slot: free, to: mover }
+  } else {
+    @given[slot].to = mover
+  }
 }
 
 fn Allocation.send_home(edit self, mover: Mover) -> Bool {
@@ -83,8 +128,58 @@ fn Allocation.send_home(edit self, mover: Mover) -> Bool {
   true
 }
 
-fn Allocation.send_nearby(edit self, mover: Mover) -> Bool {
-  slot = @nearest_free(mover) else return false
-  @give(slot, mover)
+// Leaves in `waiting` the pallets for which no room can be made.
+fn Allocation.send_all(edit self, edit waiting: List<Mover>) {
+  // Free slots only get fewer, so what one search fails to place, later ones needn't try.
+  var hopeless = Tried {}
+  waiting.retain(mover => {
+    var tried = copy hopeless
+    is_sent = @send(mover, edit tried)
+    if not is_sent { hopeless = tried }
+    not is_sent
+  })
+}
+
+// The needs of the pallets that a search has reached. One that needs at least as much as any of
+// them fits no slot that they don't, so it can't lead anywhere new.
+type Tried { least_needs: List<Limits> = [] }
+
+fn Tried.rules_out(self, mover: Mover) -> Bool {
+  @least_needs.any(needs => is_within(needs, mover.needs))
+}
+
+fn Tried.add(edit self, mover: Mover) {
+  @least_needs.retain(needs => not is_within(mover.needs, needs))
+  @least_needs.push(mover.needs)
+}
+
+// A pallet that a search has reached. Unless it's the first, it would give up a slot to the pallet
+// at an earlier position in the search.
+data Link { mover: Mover, gives_up: (SlotId, Size)? }
+
+// Searches breadth first for a chain in which each pallet takes the next one's slot, and the last
+// takes a free one. It's usually just the one pallet. Returns false if there's no such chain.
+fn Allocation.send(edit self, mover: Mover, edit tried: Tried) -> Bool {
+  if tried.rules_out(mover) { return false }
+  tried.add(mover)
+  var links: List<Link> = [Link { mover, gives_up: none }], end = @best_free(mover), at = 0
+  while end is none {
+    seeker = links.get(at) else return false
+    if @best_given(seeker.mover, tried) is some(slot) {
+      holder = @given[slot].to
+      tried.add(holder)
+      links.push(Link { mover: holder, gives_up: (slot, at) })
+      end = @best_free(holder)
+    } else {
+      at += 1
+    }
+  }
+
+  var step = end.map(slot => (slot, links.size - 1))
+  while step is some((slot, taker)) {
+    @give(slot, links[taker].mover)
+    step = links[taker].gives_up
+  }
+
   true
 }

@@ -41,3 +41,26 @@ test "a pallet that's too heavy, and of unknown height, goes to the floor" {
   expect planned("AL10=heavy_unmeasured", "AL10 AL11=heavy_unmeasured")
     == "heavy_unmeasured:AL11>floor"
 }
+
+test "a pallet gives up the nearest slot to one that has no other" {
+  expect planned("AL10=heavy AL20=tall_heavy", "AL13=heavy AL23=tall_heavy AL30 BL92")
+    == "heavy:AL13>BL92 tall_heavy:AL23>AL30"
+}
+
+test "with no free slot, a swap is undone, though one of its pallets is safe" {
+  expect planned("AL90=heavy AL11=a AL20=b", "AL90=a AL11=heavy AL10=b")
+    == "heavy:AL11>floor a:AL90>AL11 heavy:floor>AL90"
+}
+
+test "a safe pallet isn't moved while there's a free slot" {
+  expect planned("AL10=heavy AL11=a", "AL10=a AL11=heavy BR90") == "heavy:AL11>BR90"
+}
+
+test "a pallet in its recorded slot never gives way" {
+  expect planned("AL10=a AL20=heavy", "AL10=a AL11=heavy") == "heavy:AL11>floor"
+}
+
+test "room is made through several pallets" {
+  expect planned("BL10=tall_heavy BL20=tall BL30=a", "AL13=tall_heavy AL10=tall AL11=a")
+    == "tall_heavy:AL13>floor a:AL11>AL13 tall:AL10>AL11 tall_heavy:floor>AL10"
+}

@@ -72,7 +72,12 @@ fn spot_name(spot: Spot) -> Text {
 
 fn reason_to_move(move: Move, warehouse: Warehouse, plan: Plan) -> Text {
   :slot(from) = move.from else return "was set down earlier"
-  reason = excess(move.pallet, from, warehouse)
+  reason: Text = if warehouse.is_overloaded(from, move.pallet) {
+    excess(move.pallet, from, warehouse)
+  } else {
+    "makes room"
+  }
+
   if move.to is not :floor { return reason }
   if not plan.racks.on_floor.has(move.pallet) { return "{reason}; set it down for now" }
   "{reason}; no free slot is known to hold it"
