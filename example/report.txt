@@ -1,5 +1,5 @@
 The scan shows what is in 14 of 16 slots.
-To do: 1 move, 8 corrections.
+To do: 1 move, 8 corrections, 1 slot to block.
 
 WHAT HAPPENED
   Run of 3, one bay on  P101  booked in A-L-1-2  found in A-L-2-2
@@ -22,3 +22,6 @@ OFFICE: post these corrections together, after any moves
   P301  from A-L-2-1  to A-R-2-1
   P401  from A-R-3-1  to A-R-3-2
   P502  from A-L-3-1  to no location
+
+OFFICE: block these slots until they have been checked
+  A-R-2-2  holds P999, which can't be booked yet

@@ -26,6 +26,8 @@ pub spec fn ends_booked(
 }
 
 pub fn correct(warehouse: Warehouse, racks: Racks) -> Corrections {
+  claim every pallet, _ in result { warehouse.records.has(pallet) }
+
   // No pallet has two locations.
   claim every pallet: PalletId, one: SlotId, other: SlotId {
     if ends_booked(warehouse, result, pallet, one)
@@ -79,6 +81,8 @@ pub fn correct(warehouse: Warehouse, racks: Racks) -> Corrections {
 
 // Returns a correction for each record that differs from `locations`.
 fn changes_to_reach(warehouse: Warehouse, locations: Map<PalletId, SlotId>) -> Corrections {
+  claim every pallet, _ in result { warehouse.records.has(pallet) }
+
   claim every pallet: PalletId, slot: SlotId {
     ends_booked(warehouse, result, pallet, slot)
       == (warehouse.records.has(pallet) and locations.get(pallet) == slot)

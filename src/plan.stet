@@ -1,10 +1,11 @@
 // Turns a scan into moves and corrections. The search for moves isn't proved, so each move that it
 // proposes is rehearsed here, and the corrections are worked out from how the racks end up.
+import ./blocks
 import ./corrections { Corrections, ends_booked, was_booked }
 import ./destinations
 import ./mismatches { Mismatch }
 import ./moves
-import ./racks { Move, Racks, Reading }
+import ./racks { Move, Racks, Reading, was_scanned }
 import ./warehouse { PalletId, SlotId, Warehouse }
 
 // `racks` is how they'll be after the moves.
@@ -13,10 +14,7 @@ pub data Plan {
   moves: List<Move>,
   racks: Racks,
   corrections: Corrections,
-}
-
-spec fn was_scanned(scan: [Reading], slot: SlotId) -> Bool {
-  any reading in scan { reading.0 == slot }
+  blocks: List<SlotId>,
 }
 
 pub fn make(warehouse: Warehouse, scan: [Reading]) -> Plan {
@@ -43,14 +41,26 @@ pub fn make(warehouse: Warehouse, scan: [Reading]) -> Plan {
     }
   }
 
+  // A booked slot that wasn't scanned never comes to look empty.
+  claim every pallet: PalletId, slot: SlotId {
+    if warehouse.slots.has(slot)
+        and was_booked(warehouse, pallet, slot)
+        and not was_scanned(scan, slot) {
+      result.blocks.has(slot)
+        or any kept: PalletId { ends_booked(warehouse, result.corrections, kept, slot) }
+    }
+  }
+
   scanned = Racks.from_scan(scan)
   proposed = moves.in_order(scanned, destinations.choose(warehouse, scanned))
   racks = rehearse(proposed, warehouse, scanned) else panic("the planned moves aren't safe")
+  changes = corrections.correct(warehouse, racks)
   Plan {
     mismatches: mismatches.explain(warehouse, scanned),
     moves: proposed,
     racks,
-    corrections: corrections.correct(warehouse, racks),
+    corrections: changes,
+    blocks: blocks.slots_to_block(warehouse, scan, racks, changes),
   }
 }
 
@@ -82,4 +92,6 @@ fn rehearse(proposed: [Move], warehouse: Warehouse, scanned: Racks) -> Racks? {
   racks
 }
 
-pub fn Plan.has_work(self) -> Bool { not @moves.is_empty() or not @corrections.is_empty() }
+pub fn Plan.has_work(self) -> Bool {
+  not @moves.is_empty() or not @corrections.is_empty() or not @blocks.is_empty()
+}

@@ -7,6 +7,10 @@ pub type Content = empty | pallet(PalletId)
 // One row of a scan.
 pub type Reading = (SlotId, Content)
 
+pub spec fn was_scanned(scan: [Reading], slot: SlotId) -> Bool {
+  any reading in scan { reading.0 == slot }
+}
+
 pub type Spot = slot(SlotId) | floor
 pub data Move { pallet: PalletId, from: Spot, to: Spot }
 

@@ -10,14 +10,16 @@ pub fn for_everyone(warehouse: Warehouse, plan: Plan) -> Text {
     + what_happened(plan.mismatches)
     + moves(warehouse, plan)
     + corrections(warehouse, plan)
+    + blocks(plan)
 }
 
 fn summary(warehouse: Warehouse, plan: Plan) -> Text {
   all_slots = warehouse.slots.size.with_noun("slot", "slots")
   move_count = plan.moves.size.with_noun("move", "moves")
   correction_count = plan.corrections.size.with_noun("correction", "corrections")
+  block_count = plan.blocks.size.with_noun("slot", "slots")
   "The scan shows what is in {plan.racks.contents.size.with_commas()} of {all_slots}.\n"
-    + "To do: {move_count}, {correction_count}.\n"
+    + "To do: {move_count}, {correction_count}, {block_count} to block.\n"
 }
 
 // Returns nothing if there are no rows.
@@ -119,4 +121,19 @@ const no_location = "no location"
 
 fn locations(slots: [SlotId]) -> Text {
   if slots.is_empty() { no_location } else { slots.map(slot => "{slot}").join(" and ") }
+}
+
+fn blocks(plan: Plan) -> Text {
+  rows = plan.blocks.map(slot => {
+    row: List<Text> = [
+      "{slot}",
+      match plan.racks.contents.get(slot) {
+        some(:pallet(pallet)) => "holds {pallet}, which can't be booked yet"
+        else => "isn't known to be empty"
+      },
+    ]
+    row
+  })
+
+  section("OFFICE: block these slots until they have been checked", rows)
 }
