@@ -1,5 +1,5 @@
 The scan shows what is in 14 of 16 slots.
-To do: 1 move, 8 corrections, 1 slot to block.
+To do: 1 move, 8 corrections, 1 slot to block, 2 checks.
 
 WHAT HAPPENED
   Run of 3, one bay on  P101  booked in A-L-1-2  found in A-L-2-2
@@ -25,3 +25,7 @@ OFFICE: post these corrections together, after any moves
 
 OFFICE: block these slots until they have been checked
   A-R-2-2  holds P999, which can't be booked yet
+
+CHECK: go and look
+  Identify P999  it's in A-R-2-2, but not in the records
+  Find P502      it was booked in A-L-3-1

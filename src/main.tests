@@ -26,7 +26,7 @@ test "a scan that matches the records exits with 0" with scenarios {
   with_example(() => {
     scenarios.write_file("scan", "slot,pallet\nA-L-1-1,P501\nA-L-4-2,EMPTY\n")
     expect run_command("slots records scan") == CommandResult {
-      stdout: "The scan shows what is in 2 of 16 slots.\nTo do: 0 moves, 0 corrections, 0 slots to block.\n",
+      stdout: "The scan shows what is in 2 of 16 slots.\nTo do: 0 moves, 0 corrections, 0 slots to block, 0 checks.\n",
     }
   })
 }

@@ -1,6 +1,7 @@
 // Turns a scan into moves and corrections. The search for moves isn't proved, so each move that it
 // proposes is rehearsed here, and the corrections are worked out from how the racks end up.
 import ./blocks
+import ./checks { Check }
 import ./corrections { Corrections, ends_booked, was_booked }
 import ./destinations
 import ./mismatches { Mismatch }
@@ -15,6 +16,7 @@ pub data Plan {
   racks: Racks,
   corrections: Corrections,
   blocks: List<SlotId>,
+  checks: List<Check>,
 }
 
 pub fn make(warehouse: Warehouse, scan: [Reading]) -> Plan {
@@ -61,6 +63,7 @@ pub fn make(warehouse: Warehouse, scan: [Reading]) -> Plan {
     racks,
     corrections: changes,
     blocks: blocks.slots_to_block(warehouse, scan, racks, changes),
+    checks: checks.find(warehouse, scan, racks, changes),
   }
 }
 
@@ -93,5 +96,5 @@ fn rehearse(proposed: [Move], warehouse: Warehouse, scanned: Racks) -> Racks? {
 }
 
 pub fn Plan.has_work(self) -> Bool {
-  not @moves.is_empty() or not @corrections.is_empty() or not @blocks.is_empty()
+  not (@moves.is_empty() and @corrections.is_empty() and @blocks.is_empty() and @checks.is_empty())
 }

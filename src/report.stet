@@ -1,8 +1,9 @@
 // Puts the findings into words.
 import unicode
+import ./checks { Check }
 import ./mismatches { Mismatch }
 import ./plan { Plan }
-import ./racks { Move, Spot }
+import ./racks { Content, Move, Spot }
 import ./warehouse { Kilograms, PalletId, SlotId, Warehouse }
 
 pub fn for_everyone(warehouse: Warehouse, plan: Plan) -> Text {
@@ -11,6 +12,7 @@ pub fn for_everyone(warehouse: Warehouse, plan: Plan) -> Text {
     + moves(warehouse, plan)
     + corrections(warehouse, plan)
     + blocks(plan)
+    + checks(warehouse, plan)
 }
 
 fn summary(warehouse: Warehouse, plan: Plan) -> Text {
@@ -18,8 +20,9 @@ fn summary(warehouse: Warehouse, plan: Plan) -> Text {
   move_count = plan.moves.size.with_noun("move", "moves")
   correction_count = plan.corrections.size.with_noun("correction", "corrections")
   block_count = plan.blocks.size.with_noun("slot", "slots")
+  check_count = plan.checks.size.with_noun("check", "checks")
   "The scan shows what is in {plan.racks.contents.size.with_commas()} of {all_slots}.\n"
-    + "To do: {move_count}, {correction_count}, {block_count} to block.\n"
+    + "To do: {move_count}, {correction_count}, {block_count} to block, {check_count}.\n"
 }
 
 // Returns nothing if there are no rows.
@@ -136,4 +139,36 @@ fn blocks(plan: Plan) -> Text {
   })
 
   section("OFFICE: block these slots until they have been checked", rows)
+}
+
+fn checks(warehouse: Warehouse, plan: Plan) -> Text {
+  section("CHECK: go and look", plan.checks.map(check => check_row(check, warehouse)))
+}
+
+fn check_row(check: Check, warehouse: Warehouse) -> List<Text> {
+  match check {
+    :conflicting(slot, contents) => {
+      readings = contents.map(content => content_name(content)).join(" and as ")
+      ["Rescan {slot}", "it was read as {readings}"]
+    }
+    :read_twice(slot, pallet) => ["Rescan {slot}", "{pallet} was read here and in another slot"]
+    :unscanned(slot) => ["Scan {slot}", "it loses a booking, but wasn't scanned"]
+    :maybe_overloaded(slot, pallet) => [
+      "Scan {slot}",
+      "{pallet} is booked here, and is {excess(pallet, slot, warehouse)}",
+    ]
+    :unrecorded(slot, pallet) => ["Identify {pallet}", "it's in {slot}, but not in the records"]
+    :unmeasured(slot, pallet) => [
+      "Measure {pallet}",
+      "it's in {slot}, which may not hold it safely",
+    ]
+    :missing(pallet) => [
+      "Find {pallet}",
+      "it was booked in {locations(warehouse.record(pallet).booked)}",
+    ]
+  }
+}
+
+fn content_name(content: Content) -> Text {
+  if content is :pallet(pallet) { "{pallet}" } else { "empty" }
 }
