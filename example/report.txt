@@ -13,6 +13,9 @@ WHAT HAPPENED
 DRIVERS: make these moves, in this order
   1.  P201  from A-R-1-2  to A-L-2-1  too heavy (950 kg, limit 600 kg)
 
+OFFICE: block these slots until they have been checked
+  A-R-2-2  holds P999, which can't be booked yet
+
 OFFICE: post these corrections together, after any moves
   P101  from A-L-1-2  to A-L-2-2
   P102  from A-L-2-2  to A-L-3-2
@@ -22,9 +25,6 @@ OFFICE: post these corrections together, after any moves
   P301  from A-L-2-1  to A-R-2-1
   P401  from A-R-3-1  to A-R-3-2
   P502  from A-L-3-1  to no location
-
-OFFICE: block these slots until they have been checked
-  A-R-2-2  holds P999, which can't be booked yet
 
 CHECK: go and look
   Identify P999  it's in A-R-2-2, but not in the records

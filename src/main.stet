@@ -1,4 +1,4 @@
-// pallets SLOTS RECORDS SCAN
+// pallets SLOTS RECORDS SCAN [--show all|drivers|office|csv]
 //
 // Reads the three files and prints a report. It changes no file.
 import cli
@@ -6,6 +6,7 @@ import io
 import system
 import ./input { BadInput }
 import ./plan
+import ./postings
 import ./report
 import ./warehouse { Warehouse }
 
@@ -14,9 +15,14 @@ data Options {
   slots: cli.File,    // CSV: slot,aisle,side,bay,level,max_height_mm,max_weight_kg
   records: cli.File,  // CSV: pallet,slot,height_mm,weight_kg
   scan: cli.File,     // CSV: slot,pallet, with the word EMPTY for an empty slot
+  show: View = :all,  // what to print, where csv is the office's work for a stock system
 }
 
-Options is cli.Cli { slots as "SLOTS", records as "RECORDS", scan as "SCAN" }
+type View = all | drivers | office | csv
+
+Options is cli.Cli {
+  slots as "SLOTS", records as "RECORDS", scan as "SCAN", show as "--show"
+}
 
 table Outcome  | exit_code: u8 {
   all_in_order | 0
@@ -40,7 +46,14 @@ fn run(options: Options) -> Outcome {
   warehouse = Warehouse { slots, records }
 
   work = plan.make(warehouse, scan)
-  io.with_stdout(add => add(report.for_everyone(warehouse, work)))
+  text = match options.show {
+    :all => report.for_everyone(warehouse, work)
+    :drivers => report.for_drivers(warehouse, work)
+    :office => report.for_office(warehouse, work)
+    :csv => postings.as_csv(warehouse, work)
+  }
+
+  io.with_stdout(add => add(text))
   if work.has_work() { :work_to_do } else { :all_in_order }
 }
 

@@ -31,6 +31,24 @@ test "a scan that matches the records exits with 0" with scenarios {
   })
 }
 
+test "drivers and the office can each be shown just their part" with scenarios {
+  with_example(() => {
+    expect run_command("slots records scan --show drivers").stdout == """
+      DRIVERS: make these moves, in this order
+        1.  P201  from A-R-1-2  to A-L-2-1  too heavy (950 kg, limit 600 kg)
+
+      """
+
+    office = run_command("slots records scan --show office").stdout
+    expect office.contains("OFFICE") and office.contains("CHECK") and not office.contains("DRIVERS")
+    expect run_command("slots records scan --show csv").stdout.contains("\nbook,A-L-2-1,P201,1\n")
+
+    scenarios.write_file("scan", "slot,pallet\n")
+    expect run_command("slots records scan --show drivers")
+      == CommandResult { stdout: "No pallet has to move.\n" }
+  })
+}
+
 test "bad input is named, and there's no report" with scenarios {
   with_example(() => {
     expect run_command("slots records x")

@@ -10,9 +10,23 @@ pub fn for_everyone(warehouse: Warehouse, plan: Plan) -> Text {
   summary(warehouse, plan)
     + what_happened(plan.mismatches)
     + moves(warehouse, plan)
-    + corrections(warehouse, plan)
-    + blocks(plan)
-    + checks(warehouse, plan)
+    + office_work(warehouse, plan)
+}
+
+pub fn for_drivers(warehouse: Warehouse, plan: Plan) -> Text {
+  if plan.moves.is_empty() {
+    "No pallet has to move.\n"
+  } else {
+    moves(warehouse, plan).trim_start()
+  }
+}
+
+pub fn for_office(warehouse: Warehouse, plan: Plan) -> Text {
+  summary(warehouse, plan) + office_work(warehouse, plan)
+}
+
+fn office_work(warehouse: Warehouse, plan: Plan) -> Text {
+  blocks(plan) + corrections(warehouse, plan) + checks(warehouse, plan)
 }
 
 fn summary(warehouse: Warehouse, plan: Plan) -> Text {
