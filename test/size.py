@@ -1,0 +1,93 @@
+#!/usr/bin/env python3
+# Runs the built program, $PROGRAM, on large warehouses. It then carries out the printed moves and
+# posts the printed CSV, and checks the outcome. An argument sets the number of aisles.
+import csv
+import os
+import random
+import re
+import subprocess
+import sys
+import time
+
+AISLES = int(sys.argv[1]) if len(sys.argv) > 1 else 20
+LEVELS = [(2000, 1200), (1800, 1000), (1500, 800), (1500, 600), (1200, 500)]
+rng = random.Random(1)
+
+
+def write(name, header, rows):
+    with open(name, "w", newline="") as file:
+        csv.writer(file).writerows([header.split(","), *rows])
+
+
+def run(view):
+    command = [os.environ["PROGRAM"], "slots.csv", "records.csv", "scan.csv", "--show", view]
+    done = subprocess.run(command, capture_output=True, text=True)
+    assert done.returncode == 1 and not done.stderr, (done.returncode, done.stderr)
+    return done.stdout.splitlines()
+
+
+def try_warehouse(name, filled, shuffled, scanned):
+    slots = {
+        f"{aisle}{side}-{bay}-{level}": (aisle, side, bay, level, *limits)
+        for aisle in range(AISLES)
+        for side in "LR"
+        for bay in range(100)
+        for level, limits in enumerate(LEVELS)
+    }
+    booked = {slot: f"P{n}" for n, slot in enumerate(slots) if rng.random() < filled}
+    loads = {
+        pallet: (rng.randint(600, slots[slot][4]), rng.randint(100, slots[slot][5]))
+        for slot, pallet in booked.items()
+    }
+    mixed = [slot for slot in slots if rng.random() < shuffled]
+    source = dict(zip(mixed, rng.sample(mixed, len(mixed))))
+    racks = {slot: booked.get(source.get(slot, slot)) for slot in slots if rng.random() < scanned}
+
+    def holds(slot, pallet):
+        return loads[pallet][0] <= slots[slot][4] and loads[pallet][1] <= slots[slot][5]
+
+    write("slots.csv", "slot,aisle,side,bay,level,max_height_mm,max_weight_kg",
+          [(slot, *facts) for slot, facts in slots.items()])
+    write("records.csv", "pallet,slot,height_mm,weight_kg",
+          [(pallet, slot, *loads[pallet]) for slot, pallet in booked.items()])
+    write("scan.csv", "slot,pallet", [(slot, pallet or "EMPTY") for slot, pallet in racks.items()])
+
+    started = time.monotonic()
+    moves = run("drivers")[1:]
+    seconds = time.monotonic() - started
+
+    floor = set()
+    for line in moves:
+        pallet, start, end = re.match(
+            r" *\d+\. +(\S+) +from (the floor|\S+) +to (the floor|\S+)", line).groups()
+        if start == "the floor":
+            floor.remove(pallet)
+        else:
+            assert racks[start] == pallet, line
+            racks[start] = None
+        if end == "the floor":
+            floor.add(pallet)
+        else:
+            assert racks[end] is None and holds(end, pallet), line
+            racks[end] = pallet
+
+    blocked = set()
+    for action, slot, pallet, _ in csv.reader(run("csv")[1:]):
+        if action == "block":
+            blocked.add(slot)
+        elif action == "unbook":
+            assert booked.pop(slot) == pallet and (slot in racks or slot in blocked), slot
+        else:
+            assert action == "book" and slot not in booked and racks[slot] == pallet, slot
+            booked[slot] = pallet
+
+    assert len(set(booked.values())) == len(booked) and floor.isdisjoint(booked.values())
+    for slot, pallet in racks.items():
+        assert booked.get(slot) == pallet and (pallet is None or holds(slot, pallet)), slot
+
+    print(f"{name}: {len(slots)} slots, {len(moves)} moves, {len(floor)} left out, {seconds:.1f} s")
+
+
+try_warehouse("an ordinary count", filled=0.9, shuffled=0.02, scanned=0.95)
+try_warehouse("half empty and all mixed up", filled=0.5, shuffled=1, scanned=0.9)
+try_warehouse("full and all mixed up", filled=1, shuffled=1, scanned=1)
