@@ -28,3 +28,10 @@ expect_text err 'no such file or folder'
 
 expect_exit 0 "$PROGRAM" --help
 expect_text out usage
+
+# Output that can't be written mustn't pass for a finished report.
+if [ -w /dev/full ]; then
+  code=0
+  "$PROGRAM" "$example/slots.csv" "$example/records.csv" "$example/scan.csv" > /dev/full 2> err || code=$?
+  [ "$code" = 3 ] || { echo "expected exit code 3 for a full disk, but got $code: $(cat err)"; exit 1; }
+fi
