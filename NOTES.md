@@ -13,6 +13,8 @@ SPEC.md is a brief, so these were decided here. The owner may want otherwise.
   a guess.
 - **May a pallet that's safe be moved to make room for one that isn't?** Only if it's in the wrong
   slot itself, and the other would otherwise be left on the floor.
+- **Does the scan cover the racks as they are now?** It's taken to. The files have no times, so a
+  pallet that was properly moved between the scan and the export shows as misplaced.
 
 ## Rules that must always hold
 1. A pallet is rebooked or sent only to a slot that can safely hold it.
@@ -22,3 +24,27 @@ SPEC.md is a brief, so these were decided here. The owner may want otherwise.
 5. No pallet is left standing in a slot that it's known to be too tall or too heavy for.
 6. After the moves and the corrections, no record disagrees with what's known to be in the racks.
 7. A pallet that's safe in its recorded slot is left alone, and so is its record.
+
+## Other rules
+- A pallet that has to move goes to its recorded slot if that's free and can hold it, and otherwise to
+  the nearest that can: by aisle, then bay, then level. It gives up either to a pallet that has no other.
+- A pallet for which no room can be made goes to the floor, and has no location in the records.
+- Pallets that block each other, as in a swap, cost one more move: one waits on the floor.
+- A misplaced pallet with an unknown measure is neither moved nor rebooked. It loses its old booking,
+  its slot is blocked, and someone is asked to measure it. If its known measure is already too much
+  for the slot, it goes to the floor.
+- A pallet that isn't in the records is neither moved nor booked, and its slot is blocked.
+- If a slot is read in two ways, or a pallet in two slots, those slots count as unscanned, and someone
+  is asked to rescan them. The last reading doesn't win. Repeating a reading does no harm.
+- A slot that has neither a booking nor a reading is left alone: it isn't used, blocked or listed.
+- A booking that would overload its slot is raised as a check if the slot wasn't scanned.
+- A pallet that had no location and wasn't seen isn't reported.
+- If a pallet's rows in the records give different measures, the largest of each is used.
+- A run is two or more neighbors on one beam, all one bay out the same way. An empty or unscanned
+  slot ends it. Two pallets in each other's slots are a swap, and never part of a run.
+- Only a pallet with exactly one booking is explained. The others just get a correction.
+- Labels are compared exactly, apart from spaces around them. Column names, sides and `EMPTY` may be
+  in any case.
+- A bad row stops the run, with its file and line. That includes a slot that isn't in the slots file,
+  so a dock or a staging area has to be exported as no location.
+- Heights are whole millimeters, and weights have at most three decimal places.
