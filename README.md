@@ -64,8 +64,8 @@ They are comma-separated UTF-8 with a header row. Columns may be in any order, a
 - After the corrections, no pallet has two locations and no slot has two pallets, even if the records
   began that way.
 - A slot only counts as empty if every reading of it says so, or a move has emptied it.
-- An unscanned slot that had a booking still has one afterward, or is blocked. A plain booking of an
-  unscanned slot is kept, unless its pallet was found elsewhere.
+- An unscanned slot that had a booking still has one afterward, or is blocked. The booking itself is
+  kept, unless its pallet was found elsewhere, or the slot or the pallet was booked twice.
 - No booking is left that disagrees with what's known to be in the racks after the moves. Each pallet
   that's known to stand in a slot that can hold it is booked there, and a right record isn't touched.
 
