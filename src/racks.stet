@@ -11,6 +11,13 @@ pub spec fn was_scanned(scan: [Reading], slot: SlotId) -> Bool {
   any reading in scan { reading.0 == slot }
 }
 
+// The scan has this reading, and no other that gives the slot or the pallet differently.
+pub spec fn shows(scan: [Reading], slot: SlotId, content: Content) -> Bool {
+  scan.has((slot, content)) and every other in scan {
+    if other.0 == slot { other.1 == content } else { content is :empty or other.1 != content }
+  }
+}
+
 pub type Spot = slot(SlotId) | floor
 pub data Move { pallet: PalletId, from: Spot, to: Spot }
 
@@ -28,6 +35,11 @@ pub type Racks {
   claim every pallet in @on_floor { not @standing.has(pallet) }
 
 pub fn Racks.from_scan(scan: [Reading]) -> Racks {
+  // Every reading that no other contradicts is used, and nothing else is.
+  claim every slot: SlotId, content: Content {
+    (result.contents.get(slot) == content) == shows(scan, slot, content)
+  }
+
   // All that's known of a slot was read there, and no other reading of the slot disagrees.
   claim every slot, content in result.contents { scan.has((slot, content)) }
   claim every reading in scan {
@@ -43,9 +55,15 @@ pub fn Racks.from_scan(scan: [Reading]) -> Racks {
     }
   }
 
+  only_content = undisputed(scan)
   only_slot = undisputed(scan.map(((slot, content)) => (content, slot)))
   var contents = Map<SlotId, Content>(), standing = Map<PalletId, SlotId>()
-  for slot, content in undisputed(scan) {
+  for slot, content in only_content {
+    invariant every done: SlotId, read_as: Content {
+      (contents.get(done) == read_as) == (not _rest.has(done) and shows(scan, done, read_as))
+    }
+
+    prove shows(scan, slot, content) == (content is :empty or only_slot.get(content) == slot)
     if content is :pallet(pallet) {
       if only_slot.get(content) != slot { continue }
       standing[pallet] = slot
