@@ -60,6 +60,12 @@ pub fn Warehouse.can_hold(self, slot: SlotId, pallet: PalletId) -> Bool {
 
 // Returns true only if the pallet is known to be too tall or too heavy for the slot.
 pub fn Warehouse.is_overloaded(self, slot: SlotId, pallet: PalletId) -> Bool {
+  claim result
+    == (@slots.get(slot) is some(rack)
+      and @records.get(pallet) is some(record)
+      and ((record.load.height is some(height) and height > rack.limits.height)
+        or (record.load.weight is some(weight) and weight > rack.limits.weight)))
+
   @slots.get(slot) is some(rack)
     and @records.get(pallet) is some(record)
     and record.load.exceeds(rack.limits)
