@@ -7,6 +7,7 @@ import ./destinations
 import ./mismatches { Mismatch }
 import ./moves
 import ./racks { Move, Racks, Reading, was_scanned }
+import ./replay { agrees, is_possible }
 import ./warehouse { PalletId, SlotId, Warehouse }
 
 // `racks` is how they'll be after the moves.
@@ -20,6 +21,12 @@ pub data Plan {
 }
 
 pub fn make(warehouse: Warehouse, scan: [Reading]) -> Plan {
+  // The plan's racks are the scan after the plan's moves.
+  claim agrees(result.racks, scan, result.moves)
+
+  // A driver is never sent to a slot that's still full, or for a pallet that isn't there.
+  claim every at, move in result.moves { is_possible(scan, result.moves[..at], move) }
+
   // A driver is only sent to a slot that was scanned, and that can hold the pallet.
   claim every move in result.moves {
     if move.to is :slot(slot) {
@@ -69,6 +76,13 @@ pub fn make(warehouse: Warehouse, scan: [Reading]) -> Plan {
 
 // Returns the racks after the moves, or none if a move is unsafe or a slot is left overloaded.
 fn rehearse(proposed: [Move], warehouse: Warehouse, scanned: Racks) -> Racks? {
+  claim every scan: List<Reading> {
+    if result is some(racks) and agrees(scanned, scan, []) {
+      agrees(racks, scan, proposed)
+        and every at, move in proposed { is_possible(scan, proposed[..at], move) }
+    }
+  }
+
   claim if result is not none {
     every move in proposed {
       if move.to is :slot(slot) {
@@ -86,7 +100,14 @@ fn rehearse(proposed: [Move], warehouse: Warehouse, scanned: Racks) -> Racks? {
   }
 
   var racks = scanned
-  for move in proposed {
+  for done, move in proposed {
+    invariant every scan: List<Reading> {
+      if agrees(scanned, scan, []) {
+        agrees(racks, scan, proposed[..done])
+          and every at in 0..done { is_possible(scan, proposed[..at], proposed[at]) }
+      }
+    }
+
     if move.to is :slot(slot) and not warehouse.can_hold(slot, move.pallet) { return none }
     if not racks.carry_out(move) { return none }
   }

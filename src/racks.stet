@@ -94,6 +94,19 @@ pub fn Racks.carry_out(edit self, move: Move) -> Bool {
     other == move.pallet or @spot_of(other) == (old self).spot_of(other)
   }
 
+  claim if result {
+    every slot: SlotId {
+      @contents.get(slot)
+        == if move.to == :slot(slot) {
+          :pallet(move.pallet)
+        } else if move.from == :slot(slot) {
+          :empty
+        } else {
+          (old @contents).get(slot)
+        }
+    }
+  }
+
   // No move tells us anything about a slot that wasn't scanned.
   claim every slot: SlotId { @contents.has(slot) == (old @contents).has(slot) }
 
