@@ -50,9 +50,11 @@ pub fn correct(warehouse: Warehouse, racks: Racks) -> Corrections {
     }
   }
 
-  // Every pallet that stands in a slot that can hold it is booked there.
+  // A pallet is booked where it stands, if that slot can hold it or it was booked there.
   claim every pallet, slot in racks.standing {
-    if warehouse.can_hold(slot, pallet) { ends_booked(warehouse, result, pallet, slot) }
+    if warehouse.can_hold(slot, pallet) or was_booked(warehouse, pallet, slot) {
+      ends_booked(warehouse, result, pallet, slot)
+    }
   }
 
   // No booking disagrees with what's known of its slot or its pallet.

@@ -6,8 +6,8 @@ import ./corrections { Corrections, ends_booked, was_booked }
 import ./destinations
 import ./mismatches { Mismatch }
 import ./moves
-import ./racks { Move, Racks, Reading, was_scanned }
-import ./replay { agrees, is_possible }
+import ./racks { Content, Move, Racks, Reading, shows, was_scanned }
+import ./replay { agrees, holds_after, is_on_floor_after, is_possible }
 import ./warehouse { PalletId, SlotId, Warehouse }
 
 // `racks` is how they'll be after the moves.
@@ -34,11 +34,42 @@ pub fn make(warehouse: Warehouse, scan: [Reading]) -> Plan {
     }
   }
 
-  // The same goes for every new booking.
+  // No pallet is left in a slot that it's known to be too much for.
+  claim every slot: SlotId, pallet: PalletId {
+    if holds_after(scan, result.moves, slot, :pallet(pallet)) {
+      not warehouse.is_overloaded(slot, pallet)
+    }
+  }
+
+  // A pallet is only rebooked where it stands after the moves, and only if that slot can hold it.
   claim every pallet: PalletId, slot: SlotId {
     if ends_booked(warehouse, result.corrections, pallet, slot)
         and not was_booked(warehouse, pallet, slot) {
-      was_scanned(scan, slot) and warehouse.can_hold(slot, pallet)
+      was_scanned(scan, slot)
+        and holds_after(scan, result.moves, slot, :pallet(pallet))
+        and warehouse.can_hold(slot, pallet)
+    }
+  }
+
+  // A pallet ends up booked where it stands, if that slot can hold it or it was booked there.
+  claim every slot: SlotId, pallet: PalletId {
+    if holds_after(scan, result.moves, slot, :pallet(pallet))
+        and (warehouse.can_hold(slot, pallet) or was_booked(warehouse, pallet, slot)) {
+      ends_booked(warehouse, result.corrections, pallet, slot)
+    }
+  }
+
+  // No booking is left for a slot that's known to hold something else or nothing, or for a pallet
+  // that's known to be somewhere else.
+  claim every pallet: PalletId, slot: SlotId {
+    if ends_booked(warehouse, result.corrections, pallet, slot) {
+      (every content: Content {
+        if holds_after(scan, result.moves, slot, content) { content == :pallet(pallet) }
+      })
+        and (every other: SlotId {
+          if holds_after(scan, result.moves, other, :pallet(pallet)) { other == slot }
+        })
+        and not is_on_floor_after(result.moves, pallet)
     }
   }
 
@@ -57,6 +88,32 @@ pub fn make(warehouse: Warehouse, scan: [Reading]) -> Plan {
         and not was_scanned(scan, slot) {
       result.blocks.has(slot)
         or any kept: PalletId { ends_booked(warehouse, result.corrections, kept, slot) }
+    }
+  }
+
+  // A slot is blocked just if it was booked or read, isn't known to be empty, and has no booking.
+  claim every slot, _ in warehouse.slots {
+    result.blocks.has(slot)
+      == (not holds_after(scan, result.moves, slot, :empty)
+        and (was_scanned(scan, slot)
+          or any pallet: PalletId { was_booked(warehouse, pallet, slot) })
+        and not any pallet: PalletId { ends_booked(warehouse, result.corrections, pallet, slot) })
+  }
+
+  // A record that's right after the moves isn't touched.
+  claim every pallet, record in warehouse.records {
+    if record.booked is [slot] and holds_after(scan, result.moves, slot, :pallet(pallet)) {
+      not result.corrections.has(pallet)
+    }
+  }
+
+  // Nor is one that the scan says nothing certain about, unless it's part of a double booking.
+  claim every pallet, record in warehouse.records {
+    if record.booked is [slot]
+        and (every content: Content { not shows(scan, slot, content) })
+        and (every other: SlotId { not shows(scan, other, :pallet(pallet)) })
+        and every other: PalletId { other == pallet or not was_booked(warehouse, other, slot) } {
+      not result.corrections.has(pallet)
     }
   }
 
@@ -93,6 +150,10 @@ fn rehearse(proposed: [Move], warehouse: Warehouse, scanned: Racks) -> Racks? {
 
   claim if result is some(racks) {
     every slot: SlotId { racks.contents.has(slot) == scanned.contents.has(slot) }
+  }
+
+  claim if result is some(racks) {
+    every pallet: PalletId { racks.has_found(pallet) == scanned.has_found(pallet) }
   }
 
   claim if result is some(racks) {
