@@ -34,6 +34,27 @@ pub fn make(warehouse: Warehouse, scan: [Reading]) -> Plan {
     }
   }
 
+  // A pallet is only moved if it was too much for its slot, or was safe there but not booked there.
+  claim every move in result.moves {
+    any slot: SlotId {
+      shows(scan, slot, :pallet(move.pallet))
+        and (warehouse.is_overloaded(slot, move.pallet)
+          or (warehouse.can_hold(slot, move.pallet)
+            and not was_booked(warehouse, move.pallet, slot)))
+    }
+  }
+
+  // A pallet that's safe in its recorded slot is left alone, and so is its record.
+  claim every pallet: PalletId, slot: SlotId {
+    if shows(scan, slot, :pallet(pallet))
+        and was_booked(warehouse, pallet, slot)
+        and not warehouse.is_overloaded(slot, pallet) {
+      (every move in result.moves { move.pallet != pallet })
+        and ends_booked(warehouse, result.corrections, pallet, slot)
+        and (warehouse.records[pallet].booked.size > 1 or not result.corrections.has(pallet))
+    }
+  }
+
   // No pallet is left in a slot that it's known to be too much for.
   claim every slot: SlotId, pallet: PalletId {
     if holds_after(scan, result.moves, slot, :pallet(pallet)) {
@@ -119,7 +140,7 @@ pub fn make(warehouse: Warehouse, scan: [Reading]) -> Plan {
 
   scanned = Racks.from_scan(scan)
   proposed = moves.in_order(scanned, destinations.choose(warehouse, scanned))
-  racks = rehearse(proposed, warehouse, scanned) else panic("the planned moves aren't safe")
+  racks = rehearse(proposed, warehouse, scanned) else panic("the planned moves break a rule")
   changes = corrections.correct(warehouse, racks)
   Plan {
     mismatches: mismatches.explain(warehouse, scanned),
@@ -131,7 +152,8 @@ pub fn make(warehouse: Warehouse, scan: [Reading]) -> Plan {
   }
 }
 
-// Returns the racks after the moves, or none if a move is unsafe or a slot is left overloaded.
+// Returns the racks after the moves, or none if a move is unsafe, a pallet is moved that has to be
+// left alone, or a slot is left overloaded.
 fn rehearse(proposed: [Move], warehouse: Warehouse, scanned: Racks) -> Racks? {
   claim every scan: List<Reading> {
     if result is some(racks) and agrees(scanned, scan, []) {
@@ -146,6 +168,13 @@ fn rehearse(proposed: [Move], warehouse: Warehouse, scanned: Racks) -> Racks? {
         scanned.contents.has(slot) and warehouse.can_hold(slot, move.pallet)
       }
     }
+  }
+
+  claim if result is some(racks) {
+    (every move in proposed { may_move(move.pallet, warehouse, scanned) })
+      and every pallet: PalletId {
+        may_move(pallet, warehouse, scanned) or racks.spot_of(pallet) == scanned.spot_of(pallet)
+      }
   }
 
   claim if result is some(racks) {
@@ -169,12 +198,21 @@ fn rehearse(proposed: [Move], warehouse: Warehouse, scanned: Racks) -> Racks? {
       }
     }
 
+    if not may_move(move.pallet, warehouse, scanned) { return none }
     if move.to is :slot(slot) and not warehouse.can_hold(slot, move.pallet) { return none }
     if not racks.carry_out(move) { return none }
   }
 
   if racks.standing.any((pallet, slot) => warehouse.is_overloaded(slot, pallet)) { return none }
   racks
+}
+
+// A pallet has to move if it's too much for its slot. A safe one may make room, if it's misplaced.
+fn may_move(pallet: PalletId, warehouse: Warehouse, scanned: Racks) -> Bool {
+  slot = scanned.standing.get(pallet) else return false
+  record = warehouse.records.get(pallet) else return false
+  warehouse.is_overloaded(slot, pallet)
+    or (warehouse.can_hold(slot, pallet) and not record.booked.has(slot))
 }
 
 pub fn Plan.has_work(self) -> Bool {

@@ -22,3 +22,18 @@ test "the rehearsal refuses a slot that's too weak, full or unscanned, and doing
     expect rehearse([Move { ..move, to: :slot(SlotId(slot)) }], warehouse, racks) is none
   }
 }
+
+test "the rehearsal lets a misplaced pallet make room, but no other that's safe or may be" {
+  warehouse = sketch.warehouse("AL10=a AL20=b AL50=b AL60=unmeasured AL70=c")
+  racks = sketch.racks("AL10=a AL20=b AL30=unmeasured AL40=stranger AL80=c")
+  for pallet, slot in racks.standing {
+    move = Move { pallet, from: :slot(slot), to: :floor }
+    expect (rehearse([move], warehouse, racks) is not none) == (pallet == "c")
+  }
+}
+
+test "the rehearsal refuses to move a pallet out of its recorded slot, even to put it back" {
+  out = Move { pallet: "a", from: :slot("AL10"), to: :floor }
+  back = Move { pallet: "a", from: :floor, to: :slot("AL10") }
+  expect rehearse([out, back], sketch.warehouse("AL10=a"), sketch.racks("AL10=a")) is none
+}
