@@ -1,6 +1,7 @@
 // Tries whole plans on random warehouses, against a plain model of the rules in NOTES.md. The model
 // uses none of the program's own rules.
-import ./plan
+import ./plan { Plan }
+import ./racks { Content }
 import ./warehouse { PalletId, SlotId }
 import ./worlds { Kind, World, random_world }
 
@@ -109,4 +110,79 @@ test "the order of the scan's rows changes nothing" (seed: u64) {
   backward = plan.make(world.warehouse, world.scan.reversed())
   expect forward.moves == backward.moves and forward.corrections == backward.corrections
   expect forward.mismatches == backward.mismatches and forward.blocks == backward.blocks
+}
+
+// The pallets that are moved, each with the slot that it was scanned in.
+fn World.moved(self, made: Plan) -> List<(PalletId, SlotId)> {
+  @known().filter_map((slot, content) => {
+    :pallet(pallet) = content else return none
+    if made.moves.any(move => move.pallet == pallet) { (pallet, slot) } else { none }
+  })
+}
+
+fn slots_with(known: Map<SlotId, Content>, content: Content) -> List<SlotId> {
+  known.filter((_, held) => held == content).keys()
+}
+
+// Lower is better. An aisle outweighs any number of bays in these warehouses, and so on down.
+fn World.cost(self, pallet: PalletId, from: SlotId, to: SlotId) -> Int {
+  if @booked(pallet).has(to) { return 0 }
+  start = @warehouse.slots[from].place
+  end = @warehouse.slots[to].place
+  1000 * (start.aisle - end.aisle).abs()
+    + 100 * (Int(start.bay) - Int(end.bay)).abs()
+    + 10 * (Int(start.level) - Int(end.level)).abs()
+    + if start.side == end.side { 1 } else { 2 }
+}
+
+test "no slot is left empty that would have suited a moved pallet better" (seed: u64) {
+  world = random_world(each(Kind.all), seed)
+  made = world.plan()
+  (known, _) = world.after_moves(made)
+  for (pallet, from) in world.moved(made) {
+    for spare in slots_with(known, :empty).filter(slot => world.holds(slot, pallet)) {
+      expect slots_with(known, :pallet(pallet)) is [end]
+        and world.cost(pallet, from, end) <= world.cost(pallet, from, spare)
+    }
+  }
+}
+
+test "a pallet only loses its recorded slot to one that's booked there too, or has no other" (
+  seed: u64,
+) {
+  world = random_world(each(Kind.all), seed)
+  made = world.plan()
+  (known, _) = world.after_moves(made)
+  before = world.known()
+  for (pallet, from) in world.moved(made) {
+    [home] = world.booked(pallet) else continue
+    if not (world.is_too_much(from, pallet) and world.holds(home, pallet)) { continue }
+    some(:pallet(taker)) = known.get(home) else continue
+    if before.get(home) == :pallet(taker) or world.booked(taker).has(home) { continue }
+    expect slots_with(known, :empty).all(spare => not world.holds(spare, taker))
+  }
+}
+
+test "a pallet is moved once, but for one in each ring, which waits on the floor" (seed: u64) {
+  world = random_world(each(Kind.all), seed)
+  made = world.plan()
+  (known, _) = world.after_moves(made)
+
+  // Follows each moved pallet to the one that takes its slot. A ring counts at its lowest label.
+  moved = Map.of_pairs(world.moved(made))
+  var rings = 0
+  for first, _ in moved {
+    var pallet = first
+    while known.get(moved[pallet]) is some(:pallet(taker)) and taker >= first {
+      if taker == first {
+        expect pallet != first
+        rings += 1
+        break
+      }
+
+      pallet = taker
+    }
+  }
+
+  expect made.moves.size == moved.size + rings
 }
