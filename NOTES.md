@@ -12,7 +12,8 @@ SPEC.md is a brief, so these were decided here. The owner may want otherwise.
   of those bookings is kept, and their slots are blocked until they're scanned. Keeping one would be
   a guess.
 - **May a pallet that's safe be moved to make room for one that isn't?** Only if it's in the wrong
-  slot itself, and the other would otherwise be left on the floor.
+  slot itself, and the other would otherwise be left on the floor, however the rest of the pallets
+  that move were arranged. Another choice of safe pallets might still have taken fewer moves.
 - **Does the scan cover the racks as they are now?** It's taken to. The files have no times, so a
   pallet that was properly moved between the scan and the export shows as misplaced.
 

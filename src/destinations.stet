@@ -33,11 +33,8 @@ pub fn choose(warehouse: Warehouse, racks: Racks) -> Destinations {
 
   // Only now are safe pallets considered, since each one that moves makes the list longer.
   if not waiting.is_empty() {
-    for stray in safe_strays(warehouse, racks) {
-      allocation.given[stray.from] = Given { slot: warehouse.slot(stray.from), to: stray }
-    }
-
-    allocation.send_all(edit waiting)
+    helpers = allocation.needed_strays(safe_strays(warehouse, racks), waiting)
+    allocation.make_room(helpers, edit waiting)
   }
 
   for slot, given in allocation.given {
@@ -48,11 +45,13 @@ pub fn choose(warehouse: Warehouse, racks: Racks) -> Destinations {
 }
 
 // Returns the pallets that could be rebooked where they stand, but may give way to one that can't.
-fn safe_strays(warehouse: Warehouse, racks: Racks) -> List<Mover> {
-  warehouse.slots.filter_map((id, _) => {
+// Each comes with the slot that it's in.
+fn safe_strays(warehouse: Warehouse, racks: Racks) -> List<Given> {
+  warehouse.slots.filter_map((id, slot) => {
     :pallet(pallet) = try racks.contents.get(id) else return none
     mover = try mover_at(id, pallet, warehouse)
-    if warehouse.can_hold(id, pallet) and not mover.homes.has(id) { mover } else { none }
+    if not warehouse.can_hold(id, pallet) or mover.homes.has(id) { return none }
+    Given { slot, to: mover }
   })
 }
 
@@ -84,7 +83,7 @@ fn Allocation.free_home(self, mover: Mover) -> SlotId? {
 }
 
 fn Allocation.best_free(self, mover: Mover) -> SlotId? {
-  @free_home(mover) else nearest(mover, @free, slot => slot)
+  @free_home(mover) else nearest(mover, @free, slot => slot, _ => true)
 }
 
 // Returns the best slot to take from another pallet, leaving out those that aren't worth trying.
@@ -95,19 +94,24 @@ fn Allocation.best_given(self, mover: Mover, tried: Tried) -> SlotId? {
       and not tried.rules_out(given.to)
   })
 
-  home
-    else nearest(mover, @given, given => if tried.rules_out(given.to) { none } else { given.slot })
+  home else nearest(mover, @given, given => given.slot, given => not tried.rules_out(given.to))
 }
 
-// Returns the nearest slot that can hold the pallet, of those that `offer` returns.
-fn nearest<T>(mover: Mover, candidates: Map<SlotId, T>, offer: fn(T) -> Slot?) -> SlotId? {
+// Returns the nearest slot that can hold the pallet, of those that are on offer.
+fn nearest<T>(
+  mover: Mover,
+  candidates: Map<SlotId, T>,
+  slot_of: fn(T) -> Slot,
+  is_offered: fn(T) -> Bool,
+) -> SlotId? {
   var best: (Size, Distance)? = none
   for at in 0..candidates.size {
-    slot = offer(candidates.value_at(at)) else continue
-    if not is_within(mover.needs, slot.limits) { continue }
+    // Distance goes first, since it's the quickest way to rule out most slots.
+    candidate = candidates.value_at(at)
+    slot = slot_of(candidate)
     away = distance(mover.place, slot.place)
     if best is some((_, least)) and least <= away { continue }
-    best = (at, away)
+    if is_within(mover.needs, slot.limits) and is_offered(candidate) { best = (at, away) }
   }
 
   candidates.key_at((try best).0)
@@ -140,12 +144,59 @@ fn Allocation.send_all(edit self, edit waiting: List<Mover>) {
   })
 }
 
+// Tries the waiting pallets again, and lets them displace these strays.
+fn Allocation.make_room(edit self, strays: [Given], edit waiting: List<Mover>) {
+  for stray in strays { @given[stray.to.from] = stray }
+  @send_all(edit waiting)
+}
+
+// Returns strays that make as much room as all of them could, and of which none can be spared. A
+// search may displace one that it could have done without, or that a later search makes needless.
+// So this makes room in a trial, and then puts back each stray that it can.
+fn Allocation.needed_strays(self, strays: [Given], waiting: [Mover]) -> List<Given> {
+  var trial = copy self, left_out = copy waiting
+  trial.make_room(strays, edit left_out)
+  trial.given.retain((slot, given) => slot != given.to.from)
+  displaced = strays.filter(stray => trial.given.has(stray.to.from))
+
+  // A search that fails has found sizes of slot of which there are none to spare. That stays true.
+  var shortages = List<Tried>()
+  displaced.filter(stray => {
+    if shortages.any(shortage => shortage.is_eased_by(stray)) { return true }
+    var tried = Tried {}
+    if trial.put_back(stray.to, edit tried) { return false }
+    shortages.push(tried)
+    true
+  })
+}
+
+// Takes the stray and its slot out of the allocation. Returns false, and changes nothing, if no
+// other room can be made for the pallet that was given that slot.
+fn Allocation.put_back(edit self, stray: Mover, edit tried: Tried) -> Bool {
+  [taken] = @given.filter((_, given) => given.to.pallet == stray.pallet).keys()
+    else panic("a displaced stray has one slot")
+  @free[taken] = @given[taken].slot
+  @given.swap_remove(taken)
+  @free.swap_remove(stray.from)
+  evicted = @given.swap_remove(stray.from) else return true
+  if @send(evicted.to, edit tried) { return true }
+
+  @give(taken, stray)
+  @given[stray.from] = evicted
+  false
+}
+
 // The needs of the pallets that a search has reached. One that needs at least as much as any of
 // them fits no slot that they don't, so it can't lead anywhere new.
 type Tried { least_needs: List<Limits> = [] }
 
 fn Tried.rules_out(self, mover: Mover) -> Bool {
   @least_needs.any(needs => is_within(needs, mover.needs))
+}
+
+// Whether the stray's slot suits one of these pallets, while it could do with one that doesn't.
+fn Tried.is_eased_by(self, stray: Given) -> Bool {
+  @least_needs.any(needs => is_within(needs, stray.slot.limits)) and not @rules_out(stray.to)
 }
 
 fn Tried.add(edit self, mover: Mover) {

@@ -1,5 +1,6 @@
 import ./moves
 import ./sketch
+import ./warehouse { Kilograms, Load }
 
 fn planned(bookings: Str, readings: Str) -> Text {
   racks = sketch.racks(readings)
@@ -63,4 +64,28 @@ test "a pallet in its recorded slot never gives way" {
 test "room is made through several pallets" {
   expect planned("BL10=tall_heavy BL20=tall BL30=a", "AL13=tall_heavy AL10=tall AL11=a")
     == "tall_heavy:AL13>floor a:AL11>AL13 tall:AL10>AL11 tall_heavy:floor>AL10"
+}
+
+// The nearest chain is big to AL30, mid to AL40 and spare to AL50. But mid also fits AL10, which
+// slim was given and doesn't need.
+test "a safe pallet isn't moved if one that has to move can go further instead" {
+  var warehouse = sketch.warehouse("=slim =big =mid =spare")
+  for (slot, height, weight) in [
+    ("AL00", 1, 1),
+    ("AL10", 3, 2),
+    ("AL20", 1, 1),
+    ("AL30", 3, 3),
+    ("AL40", 2, 2),
+    ("AL50", 2, 1),
+  ] {
+    warehouse.slots[SlotId(slot)].limits = Limits { height, weight: Kilograms(weight) }
+  }
+
+  for (pallet, height, weight) in [("slim", 2, 1), ("big", 2, 3), ("mid", 2, 2), ("spare", 2, 1)] {
+    warehouse.records[PalletId(pallet)].load = Load { height, weight: Kilograms(weight) }
+  }
+
+  racks = sketch.racks("AL00=slim AL10 AL20=big AL30=mid AL40=spare AL50")
+  expect sketch.moves_text(moves.in_order(racks, choose(warehouse, racks)))
+    == "slim:AL00>AL50 mid:AL30>AL10 big:AL20>AL30"
 }

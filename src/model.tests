@@ -186,3 +186,64 @@ test "a pallet is moved once, but for one in each ring, which waits on the floor
 
   expect made.moves.size == moved.size + rings
 }
+
+// Returns how many of the pallets can have one of the slots each. It's the textbook matching, with
+// none of the program's shortcuts, for warehouses that are too large to try every way.
+fn World.most_placed(self, pallets: [PalletId], slots: [SlotId]) -> Int {
+  var given = Map<SlotId, PalletId>()
+  for pallet in pallets {
+    var untried = Set.of(slots)
+    _ = @place(pallet, edit untried, edit given)
+  }
+
+  given.size
+}
+
+fn World.place(
+  self,
+  pallet: PalletId,
+  edit untried: Set<SlotId>,
+  edit given: Map<SlotId, PalletId>,
+) -> Bool {
+  for slot in untried.keys() {
+    if not (@holds(slot, pallet) and untried.swap_remove(slot)) { continue }
+    if given.get(slot) is some(holder) and not @place(holder, edit untried, edit given) { continue }
+    given[slot] = pallet
+    return true
+  }
+
+  false
+}
+
+test "larger warehouses also leave as few pallets as possible on the floor" (seed: u64) {
+  world = random_world(each(Kind.scattered, :drifted), seed)
+  var pallets = List<PalletId>(), slots = slots_with(world.known(), :empty)
+  for slot, content in world.known() {
+    :pallet(pallet) = content else continue
+    is_stray = world.holds(slot, pallet) and not world.booked(pallet).has(slot)
+    if is_stray or world.is_too_much(slot, pallet) {
+      pallets.push(pallet)
+      slots.push(slot)
+    }
+  }
+
+  (_, floor) = world.after_moves(world.plan())
+  expect floor.size == pallets.size - world.most_placed(pallets, slots)
+}
+
+test "if any one of the safe pallets that are moved stayed put, another would lose its place" (
+  seed: u64,
+) {
+  world = random_world(each(Kind.all), seed)
+  made = world.plan()
+  (_, floor) = world.after_moves(made)
+  moved = world.moved(made)
+  for (pallet, from) in moved {
+    if world.is_too_much(from, pallet) { continue }
+    expect not floor.has(pallet)
+    others = moved.filter(other => other.0 != pallet)
+    placed = others.map(other => other.0).filter(other => not floor.has(other))
+    slots = slots_with(world.known(), :empty) + others.map(other => other.1)
+    expect world.most_placed(placed, slots) < placed.size
+  }
+}
