@@ -76,6 +76,27 @@ fn distance(from: Place, to: Place) -> Distance {
   (aisles, bays, levels, to.side != from.side)
 }
 
+// The rule in NOTES.md: by aisle, then bay, then level, and last by staying on the same side.
+spec fn is_nearer(from: Place, one: Place, other: Place) -> Bool {
+  if gap(from.aisle, one.aisle) != gap(from.aisle, other.aisle) {
+    gap(from.aisle, one.aisle) < gap(from.aisle, other.aisle)
+  } else if gap(from.bay, one.bay) != gap(from.bay, other.bay) {
+    gap(from.bay, one.bay) < gap(from.bay, other.bay)
+  } else if gap(from.level, one.level) != gap(from.level, other.level) {
+    gap(from.level, one.level) < gap(from.level, other.level)
+  } else {
+    one.side == from.side and other.side != from.side
+  }
+}
+
+spec fn gap(one: Int, other: Int) -> Int { max(one - other, other - one) }
+
+spec fn Allocation.has_free(self, id: SlotId, mover: Mover) -> Bool {
+  @free.get(id) is some(slot)
+    and mover.needs.height <= slot.limits.height
+    and mover.needs.weight <= slot.limits.weight
+}
+
 fn Allocation.free_home(self, mover: Mover) -> SlotId? {
   mover.homes.first_where(home => {
     @free.get(home) is some(slot) and is_within(mover.needs, slot.limits)
@@ -83,6 +104,22 @@ fn Allocation.free_home(self, mover: Mover) -> SlotId? {
 }
 
 fn Allocation.best_free(self, mover: Mover) -> SlotId? {
+  // It finds a free slot that can hold the pallet, if there is one.
+  claim if result is some(best) {
+    @has_free(best, mover)
+  } else {
+    every id: SlotId { not @has_free(id, mover) }
+  }
+
+  // That's a recorded slot, or else none of those will do and no other slot is nearer.
+  claim if result is some(best) and not mover.homes.has(best) {
+    every id, slot in @free {
+      if @has_free(id, mover) {
+        not mover.homes.has(id) and not is_nearer(mover.place, slot.place, @free[best].place)
+      }
+    }
+  }
+
   @free_home(mover) else nearest(mover, @free, slot => slot, _ => true)
 }
 
@@ -104,8 +141,40 @@ fn nearest<T>(
   slot_of: fn(T) -> Slot,
   is_offered: fn(T) -> Bool,
 ) -> SlotId? {
+  claim if result is some(id) {
+    candidates.get(id) is some(found)
+      and is_offered(found)
+      and is_within(mover.needs, slot_of(found).limits)
+  }
+
+  claim every _, other in candidates {
+    if is_offered(other) and is_within(mover.needs, slot_of(other).limits) {
+      result is some(id)
+        and not is_nearer(mover.place, slot_of(other).place, slot_of(candidates[id]).place)
+    }
+  }
+
   var best: (Size, Distance)? = none
   for at in 0..candidates.size {
+    invariant if best is some((position, least)) {
+      position < at
+        and is_offered(candidates.value_at(position))
+        and is_within(mover.needs, slot_of(candidates.value_at(position)).limits)
+        and least == distance(mover.place, slot_of(candidates.value_at(position)).place)
+    }
+
+    invariant every done in 0..at {
+      other = candidates.value_at(done)
+      if is_offered(other) and is_within(mover.needs, slot_of(other).limits) {
+        best is some((position, _))
+          and not is_nearer(
+            mover.place,
+            slot_of(other).place,
+            slot_of(candidates.value_at(position)).place,
+          )
+      }
+    }
+
     // Distance goes first, since it's the quickest way to rule out most slots.
     candidate = candidates.value_at(at)
     slot = slot_of(candidate)
