@@ -1,4 +1,5 @@
 import ./sketch
+import ./worlds { Kind, World, random_world }
 
 fn explained(bookings: Str, readings: Str) -> List<(Pattern, Text)> {
   explain(sketch.warehouse(bookings), sketch.racks(readings))
@@ -49,4 +50,71 @@ test "a swap isn't taken into the run beside it" {
     == [(:swap, "b a"), (:run(1), "c d")]
   expect explained("AL20=a AL30=b AL30=c AL40=d", "AL10=a AL20=b AL30=d AL40=c")
     == [(:run(-1), "a b"), (:swap, "d c")]
+}
+
+// The rest is a plain model of the names, from NOTES.md. It looks at one stray at a time.
+fn World.strays(self) -> List<Stray> {
+  @known().filter_map((found, content) => {
+    :pallet(pallet) = content else return none
+    [booked] = @booked(pallet) else return none
+    if booked == found { none } else { Stray { pallet, booked, found } }
+  })
+}
+
+// How far the pallet is from its booking, in aisles, sides, bays and levels.
+fn World.offset(self, stray: Stray) -> (Int, Int, Int, Int) {
+  from = @warehouse.slots[stray.booked].place
+  to = @warehouse.slots[stray.found].place
+  sides = if from.side == to.side { 0 } else { 1 }
+  (to.aisle - from.aisle, sides, Int(to.bay) - Int(from.bay), Int(to.level) - Int(from.level))
+}
+
+fn swapped_with(stray: Stray, strays: [Stray]) -> List<Stray> {
+  strays.filter(other => other.booked == stray.found and other.found == stray.booked)
+}
+
+// Returns the unbroken row of strays, bay by bay, that has this one and is all out the same way.
+fn World.row_with(self, stray: Stray, strays: [Stray]) -> List<Stray> {
+  var row = List<Stray>()
+  for bay in 0..u32(10) {
+    place = Place { ..@warehouse.slots[stray.found].place, bay }
+    here = strays.filter(other => {
+      @warehouse.slots[other.found].place == place
+        and @offset(other) == @offset(stray)
+        and swapped_with(other, strays).is_empty()
+    })
+
+    if here.is_empty() and row.has(stray) { break }
+    row = if here.is_empty() { [] } else { row + here }
+  }
+
+  row
+}
+
+fn World.mismatch_of(self, stray: Stray, strays: [Stray]) -> Mismatch {
+  if swapped_with(stray, strays) is [other] {
+    return Mismatch { pattern: :swap, strays: [stray, other].sorted_by(one => one.pallet) }
+  }
+
+  row = @row_with(stray, strays)
+  match @offset(stray) {
+    (0, 0, -1, 0) if row.size > 1 => Mismatch { pattern: :run(-1), strays: row }
+    (0, 0, 1, 0) if row.size > 1 => Mismatch { pattern: :run(1), strays: row }
+    (0, 0, -1 | 1, 0) => Mismatch { pattern: :next_bay, strays: [stray] }
+    (0, 0, 0, _) => Mismatch { pattern: :wrong_level, strays: [stray] }
+    (0, 1, 0, 0) => Mismatch { pattern: :opposite_side, strays: [stray] }
+    else => Mismatch { pattern: :elsewhere, strays: [stray] }
+  }
+}
+
+test "each stray is given the right name, along with the rest of its swap or its run" (seed: u64) {
+  world = random_world(each(Kind.all), seed)
+  var given = world.plan().mismatches
+  for edit mismatch in given {
+    if mismatch.pattern is :swap { mismatch.strays.sort_by(stray => stray.pallet) }
+  }
+
+  strays = world.strays()
+  expected = Set.of(strays.map(stray => world.mismatch_of(stray, strays)))
+  expect Set.of(given) == expected and given.size == expected.size
 }
