@@ -1,5 +1,6 @@
-import ./plan
+import ./plan { Plan }
 import ./sketch
+import ./worlds { Kind, World, random_world }
 
 fn checks(bookings: Str, readings: Str) -> List<Check> {
   plan.make(sketch.warehouse(bookings), sketch.scan(readings)).checks
@@ -30,4 +31,73 @@ test "an overload on record is raised, though its slot wasn't scanned" {
 
 test "a pallet that's taken to the floor isn't missing" {
   expect checks("AL11=heavy", "AL11=heavy").is_empty()
+}
+
+// A plain model of the checks of one slot, from NOTES.md. `content` is what's known to be in it
+// after the moves.
+fn World.checks_of(self, slot: SlotId, content: Content?, made: Plan) -> List<Check> {
+  if content is some(:pallet(pallet)) {
+    if not @warehouse.records.has(pallet) { return [:unrecorded(slot, pallet)] }
+    load = @warehouse.records[pallet].load
+    lacks_measure = load.height is none or load.weight is none
+    if lacks_measure and not @booked(pallet).has(slot) { return [:unmeasured(slot, pallet)] }
+  }
+
+  if content is not none { return [] }
+
+  var readings = List<Content>(), expected = List<Check>()
+  for (read_slot, reading) in @scan {
+    if read_slot == slot { readings.push_unique(reading) }
+  }
+
+  booked = @warehouse.records.keys().filter(pallet => @booked(pallet).has(slot))
+  kept = booked.filter(pallet => @booked_after(made, pallet).has(slot))
+  match readings {
+    [] => if kept != booked { expected.push(:unscanned(slot)) }
+    [:pallet(pallet)] => expected.push(:read_twice(slot, pallet))
+    else => expected.push(:conflicting(slot, readings))
+  }
+
+  for pallet in kept {
+    if @is_too_much(slot, pallet) { expected.push(:maybe_overloaded(slot, pallet)) }
+  }
+
+  expected
+}
+
+test "the checks are the model's, in the order of the files" (seed: u64) {
+  world = random_world(each(Kind.all), seed)
+  made = world.plan()
+  (known, _) = world.after_moves(made)
+  seen = world.known().values()
+  missing = world.warehouse.records.keys().filter(pallet => {
+    not world.booked(pallet).is_empty()
+      and world.booked_after(made, pallet).is_empty()
+      and not seen.has(:pallet(pallet))
+  })
+
+  expect made.checks
+    == world.warehouse.slots.keys().flat_map(slot => world.checks_of(slot, known.get(slot), made))
+      + missing.map(pallet => Check.missing(pallet))
+}
+
+fn slot_to_visit(check: Check) -> SlotId? {
+  match check {
+    :conflicting(slot, _) | :read_twice(slot, _) | :unscanned(slot) => slot
+    :maybe_overloaded(slot, _) | :unrecorded(slot, _) | :unmeasured(slot, _) => slot
+    :missing(_) => none
+  }
+}
+
+test "no slot is blocked, and no pallet drops out of the records, without someone being sent" (
+  seed: u64,
+) {
+  world = random_world(each(Kind.all), seed)
+  made = world.plan()
+  (_, floor) = world.after_moves(made)
+  expect made.blocks.all(slot => made.checks.any(check => slot_to_visit(check) == slot))
+  for pallet, correction in made.corrections {
+    if correction.to is not none or floor.has(pallet) { continue }
+    expect made.checks.any(check => check is :missing(one) | :unmeasured(_, one) and one == pallet)
+  }
 }

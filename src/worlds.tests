@@ -123,6 +123,12 @@ pub fn World.booked(self, pallet: PalletId) -> List<SlotId> {
   (@warehouse.records.get(pallet) else return []).booked
 }
 
+// The slots that the pallet is booked in once the plan's corrections are posted.
+pub fn World.booked_after(self, plan: Plan, pallet: PalletId) -> List<SlotId> {
+  correction = plan.corrections.get(pallet) else return @booked(pallet)
+  if correction.to is some(slot) { [slot] } else { [] }
+}
+
 // The readings that no other reading contradicts.
 pub fn World.known(self) -> Map<SlotId, Content> {
   Map.of_pairs(@scan.filter(((slot, content)) => @scan.all(((other_slot, other)) => {
