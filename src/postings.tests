@@ -1,5 +1,7 @@
 import ./plan
 import ./sketch
+import ./warehouse { SlotId }
+import ./worlds { Kind, random_world }
 
 fn rows(bookings: Str, readings: Str) -> Text {
   warehouse = sketch.warehouse(bookings)
@@ -19,4 +21,46 @@ test "a slot is blocked before it's freed, and a moved pallet's rows name its mo
 
 test "a booking that's kept has no row" {
   expect rows("AL10=a,1 AL20=a,1", "AL10=a,1 AL20") == "unbook,AL20,\"a,1\",\n"
+}
+
+test "a pallet that waits on the floor is posted after its last move" {
+  expect rows("=tall_heavy =a", "AL10=a AL13=tall_heavy")
+    == "book,AL10,tall_heavy,3\nbook,AL13,a,2\n"
+}
+
+test "posted a row at a time, the CSV is safe at each step, and ends as the plan does" (seed: u64) {
+  world = random_world(each(Kind.all), seed)
+  made = world.plan()
+  (known, _) = world.after_moves(made)
+  var booked = Map.of(world.warehouse.records.keys(), pallet => (pallet, world.booked(pallet)))
+  var blocked = List<SlotId>()
+  for line in as_csv(world.warehouse, made).lines()[1..] {
+    [action, slot_label, pallet_label, after_move] = line.split(',').list() else panic("four cells")
+    slot = SlotId(slot_label)
+    pallet = PalletId(pallet_label)
+    last_move = made.moves.find_last_where(move => move.pallet == pallet)
+    expect after_move.to_int() == last_move.map(at => at + 1)
+    match action {
+      "block" => blocked.push(slot)
+      "unbook" => {
+        expect booked[pallet].has(slot)
+        booked[pallet].retain(other => other != slot)
+
+        // The slot may only look empty if it is, or if it's about to get the pallet that's in it.
+        expect booked.any((_, slots) => slots.has(slot))
+          or blocked.has(slot)
+          or known.get(slot) == :empty
+          or (known.get(slot) is some(:pallet(held)) and world.booked_after(made, held) == [slot])
+      }
+      else => {
+        expect action == "book" and booked[pallet].is_empty() and not blocked.has(slot)
+        expect booked.all((_, slots) => not slots.has(slot))
+        expect known.get(slot) == :pallet(pallet) and world.holds(slot, pallet)
+        booked[pallet].push(slot)
+      }
+    }
+  }
+
+  expect blocked == made.blocks
+  expect booked.all((pallet, slots) => slots == world.booked_after(made, pallet))
 }

@@ -1,5 +1,6 @@
 import ./plan
 import ./sketch
+import ./worlds { Kind, random_world }
 
 // Returns the report's lines, with single spaces between their words.
 fn lines(bookings: Str, readings: Str) -> List<Text> {
@@ -52,4 +53,61 @@ test "each check says what to do and why" {
     Scan AL51 heavy is booked here, and is too heavy (900 kg, limit 500 kg)
     """)
   expect report.has("AL00 isn't known to be empty")
+}
+
+// Returns the rows under a title, with single spaces between their words.
+fn rows_under(title: Str, report: Str) -> List<Text> {
+  part = report.split_text("\n\n").first_where(text => text.starts_with(title)) else return []
+  part.lines()[1..].map(line => line.words().list().join(" "))
+}
+
+test "each move is printed in order, with its true reason" (seed: u64) {
+  world = random_world(each(Kind.all), seed)
+  made = world.plan()
+  (_, floor) = world.after_moves(made)
+  rows = rows_under("DRIVERS", for_drivers(world.warehouse, made))
+  expect rows == rows_under("DRIVERS", for_everyone(world.warehouse, made))
+  expect rows.size == made.moves.size
+  for at, move in made.moves {
+    row = rows[at]
+    from = if move.from is :slot(slot) { "{slot}" } else { "the floor" }
+    to = if move.to is :slot(slot) { "{slot}" } else { "the floor" }
+    expect row.starts_with("{at + 1}. {move.pallet} from {from} to {to} ")
+    expect row.contains("no free slot") == floor.has(move.pallet)
+    expect row.contains("for now") == (move.to is :floor and not floor.has(move.pallet))
+
+    :slot(slot) = move.from else continue
+    load = world.warehouse.records[move.pallet].load
+    limits = world.warehouse.slots[slot].limits
+    expect row.contains("too tall") == ((load.height else 0) > limits.height)
+    expect row.contains("too heavy") == ((load.weight else 0) > limits.weight)
+    expect row.contains("makes room") == world.holds(slot, move.pallet)
+  }
+}
+
+fn listed(slots: [SlotId]) -> Text {
+  if slots.is_empty() { "no location" } else { slots.map(slot => "{slot}").join(" and ") }
+}
+
+test "the office is shown each record that changes, each block and each check" (seed: u64) {
+  world = random_world(each(Kind.all), seed)
+  made = world.plan()
+  (known, _) = world.after_moves(made)
+  changed = world.warehouse.records.keys().filter_map(pallet => {
+    (before, after) = (world.booked(pallet), world.booked_after(made, pallet))
+    is_moved = made.moves.any(move => move.pallet == pallet)
+    note = if is_moved { " once it has been moved" } else { "" }
+    if before == after { none } else { "{pallet} from {listed(before)} to {listed(after)}{note}" }
+  })
+
+  blocked = made.blocks.map(slot => match known.get(slot) {
+    some(:pallet(pallet)) => "{slot} holds {pallet}, which can't be booked yet"
+    else => "{slot} isn't known to be empty"
+  })
+
+  for report in [for_office(world.warehouse, made), for_everyone(world.warehouse, made)] {
+    expect rows_under("OFFICE: post", report) == changed
+    expect rows_under("OFFICE: block", report) == blocked
+    expect rows_under("CHECK", report).size == made.checks.size
+  }
 }
