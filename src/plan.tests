@@ -37,3 +37,9 @@ test "the rehearsal refuses to move a pallet out of its recorded slot, even to p
   back = Move { pallet: "a", from: :floor, to: :slot("AL10") }
   expect rehearse([out, back], sketch.warehouse("AL10=a"), sketch.racks("AL10=a")) is none
 }
+
+test "a correction or a check is work to do, even on its own" {
+  expect make(sketch.warehouse("AL10=a"), sketch.scan("AL10 AL20=a")).has_work()
+  expect make(sketch.warehouse("AL11=heavy"), sketch.scan("")).has_work()
+  expect not make(sketch.warehouse("AL10=a =b AL30=c"), sketch.scan("AL10=a AL20")).has_work()
+}
