@@ -94,6 +94,11 @@ pub fn read_slots(text: Str) -> Map<SlotId, Slot> {
 // Keeps the largest measure that any of a pallet's rows gives, since that's the safe one. Stock
 // systems write 0 for a measure that was never taken, so that doesn't count as one.
 fn add_measures(edit load: Load, row: RecordRow) {
+  claim (load.height else 0) == max((old load).height else 0, row.height_mm else 0)
+  claim (load.weight else 0) == max((old load).weight else 0, row.weight_kg else 0)
+  claim if load.height == 0 { (old load).height == 0 }
+  claim if load.weight == 0 { (old load).weight == 0 }
+
   if row.height_mm is some(height) and height > (load.height else 0) { load.height = height }
   if row.weight_kg is some(weight) and weight > (load.weight else 0) { load.weight = weight }
 }

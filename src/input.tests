@@ -1,3 +1,6 @@
+import random
+import ./worlds { Kind, random_world }
+
 const slots_header = "slot,aisle,side,bay,level,max_height_mm,max_weight_kg\n"
 const records_header = "pallet,slot,height_mm,weight_kg\n"
 
@@ -78,4 +81,83 @@ test "a scan of a slot that doesn't exist is refused" {
   expect read_scan("slot,pallet\nS9,P1\n", two_slots()) fails BadInput {
     message: "line 2: slot S9 isn't in the slots file",
   }
+}
+
+test "aisles are in the order that they're first listed, and not the alphabet's" {
+  slots =
+    read_slots(slots_header + "S1,Z,L,1,0,9,9\nS2,A,L,1,0,9,9\nS3,Z,r,1,0,9,9\nS4,M,L,1,0,9,9\n")
+  expect slots.map((_, slot) => slot.place.aisle) == [0, 1, 0, 2]
+}
+
+test "labels are compared exactly, apart from the spaces around them" {
+  expect records("p1,S1,1,1\n P1 ,S2,1,1\nP01,,1,1\n").keys() == ["p1", "P1", "P01"]
+  expect records_error("P1,s1,1,1\n") == "line 2: slot s1 isn't in the slots file"
+}
+
+test "only the word EMPTY makes a slot empty" {
+  label = each("EMPTY1", "NOT EMPTY", "EMPT", "0", "-", "none", "NULL")
+  expect read_scan("slot,pallet\nS1,{label}\n", two_slots()) == [("S1", :pallet(PalletId(label)))]
+}
+
+test "a measure is never rounded, and a column is never chosen from two" {
+  expect records_error("P1,S1,1500.5,1\n") == "line 2: height_mm must be a whole number"
+  expect records_error("P1,S1,1,500.0004\n")
+    == "line 2: weight_kg must be a number with at most 3 decimal places"
+  expect read_scan("slot,pallet,Pallet\nS1,EMPTY,P1\n", two_slots()) fails BadInput {
+    message: "line 1: two columns have the same name",
+  }
+}
+
+test "a scan's row is refused for its slot, even if it has no pallet" {
+  expect read_scan("slot,pallet\n\nS9,\n", two_slots()) fails BadInput {
+    message: "line 3: slot S9 isn't in the slots file",
+  }
+}
+
+test "a random warehouse that's written to the three files reads back the same" (seed: u64) {
+  world = random_world(each(Kind.all), seed)
+  var rng = random.new(seed)
+  var slots_file = copy slots_header
+  var records_file = copy records_header
+  var scan_file = "slot,pallet\n"
+  for (id, slot) in world.warehouse.slots.into_list().sorted_by(entry => entry.1.place.aisle) {
+    place = slot.place
+    slots_file.add(
+      "{id},{["Z", "A", "M"][place.aisle]},{place.side.name},{place.bay},{place.level},"
+    )
+    slots_file.add("{slot.limits.height},{slot.limits.weight}\n")
+  }
+
+  // Each measure is in one of the pallet's rows, and the others give less or nothing.
+  for pallet, record in world.warehouse.records {
+    labels = record.booked.map(slot => "{slot}") + [""]
+    (height_row, weight_row) = (rng.below(labels.size), rng.below(labels.size))
+    for row, label in labels {
+      height = measure_cell(record.load.height.map(mm => "{mm}"), row == height_row, edit rng)
+      weight = measure_cell(record.load.weight.map(kg => "{kg}"), row == weight_row, edit rng)
+      records_file.add("{pallet},{label},{height},{weight}\n")
+    }
+  }
+
+  for (slot, content) in world.scan {
+    scan_file.add("{slot},{if content is :pallet(pallet) { "{pallet}" } else { "EMPTY" }}\n")
+    if rng.below(4) == 0 { scan_file.add("{slot},\n") }
+  }
+
+  // An aisle that has no slots gets no number.
+  var expected = copy world.warehouse.slots
+  aisles = Set.of(expected.map((_, slot) => slot.place.aisle))
+  for _, edit slot in expected {
+    slot.place.aisle = aisles.count(aisle => aisle < slot.place.aisle)
+  }
+
+  slots = read_slots(slots_file)
+  expect slots == expected
+  expect read_records(records_file, slots) == world.warehouse.records
+  expect read_scan(scan_file, slots) == world.scan
+}
+
+fn measure_cell(measure: Text?, is_given: Bool, edit rng: random.Rng) -> Text {
+  known = measure else return ["", "0"][rng.below(2)]
+  if is_given { known } else { ["", "0", "1"][rng.below(3)] }
 }
