@@ -216,7 +216,7 @@ fn World.place(
 }
 
 test "larger warehouses also leave as few pallets as possible on the floor" (seed: u64) {
-  world = random_world(each(Kind.scattered, :drifted), seed)
+  world = random_world(each(Kind.scattered, :drifted, :packed), seed)
   var pallets = List<PalletId>(), slots = slots_with(world.known(), :empty)
   for slot, content in world.known() {
     :pallet(pallet) = content else continue

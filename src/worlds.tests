@@ -11,15 +11,17 @@ pub type Kind =
   | crowded    // 8 slots side by side, with the pallets shuffled
   | scattered  // 16 slots here and there in three aisles, with the pallets shuffled
   | drifted    // Two whole aisles, with the mistakes that drivers make
+  | packed     // 48 slots of many sizes, nearly full, with pallets that fit where they're booked
 
 pub data World { warehouse: Warehouse, scan: List<Reading> }
 
-// Sizes and limits come from three values, so that there are many ties and many misfits. Now and
+// Sizes and limits come from a few values, so that there are many ties and many misfits. Now and
 // then a measure is unknown, a booking is missing or doubled, or a slot is skipped or misread.
 pub fn random_world(kind: Kind, seed: u64) -> World {
   var rng = random.new(seed), slots = Map<SlotId, Slot>(), records = Map<PalletId, Record>()
+  sizes = if kind is :packed { 6 } else { 3 }
   for at, place in places(kind, edit rng) {
-    limits = Limits { height: 1 + rng.below(3), weight: Kilograms(1 + rng.below(3)) }
+    limits = Limits { height: 1 + rng.below(sizes), weight: Kilograms(1 + rng.below(sizes)) }
     slots[SlotId("S{at}")] = Slot { place, limits }
   }
 
@@ -31,12 +33,18 @@ pub fn random_world(kind: Kind, seed: u64) -> World {
     rng.shuffle(edit standing_in)
   }
 
-  pallet_count = rng.between(slots.size / 2, slots.size)
+  pallet_count =
+    rng.between(if kind is :packed { slots.size - 2 } else { slots.size / 2 }, slots.size)
   for at in 0..pallet_count {
     var booked: List<SlotId> = [if rng.below(4) == 0 { standing_in[at] } else { booked_in[at] }]
     if rng.below(12) == 0 { booked.push_unique(booked_in[rng.below(slots.size)]) }
     if rng.below(12) == 0 { booked.clear() }
     var load = Load { height: 1 + rng.below(3), weight: Kilograms(1 + rng.below(3)) }
+    if kind is :packed {
+      limits = slots[booked_in[at]].limits
+      load = Load { height: max(limits.height - rng.below(2), 1), weight: limits.weight }
+    }
+
     if rng.below(12) == 0 { load.height = none }
     if rng.below(24) == 0 { load.weight = none }
     if rng.below(20) > 0 { records[PalletId("P{at}")] = Record { load, booked } }
@@ -61,6 +69,7 @@ fn places(kind: Kind, edit rng: random.Rng) -> List<Place> {
     :crowded => grid(aisles: 1, bays: 3, levels: 2).first_items(8)
     :scattered => rng.sample(grid(aisles: 3, bays: 4, levels: 3), 16)
     :drifted => rng.sample(grid(aisles: 2, bays: 5, levels: 2), 40)
+    :packed => grid(aisles: 2, bays: 4, levels: 3)
   }
 }
 
