@@ -28,7 +28,10 @@ SPEC.md is a brief, so these were decided here. The owner may want otherwise.
 
 ## Other rules
 - A pallet that has to move goes to its recorded slot if that's free and can hold it, and otherwise to
-  the nearest that can: by aisle, then bay, then level. It gives up either to a pallet that has no other.
+  the nearest that can: by aisle, then bay, then level, and then on its own side. It gives up either
+  to a pallet that has no other.
+- If two pallets want the same free slot, one that's booked there gets it, and otherwise the one whose
+  slot comes first in the slots file.
 - A pallet for which no room can be made goes to the floor, and has no location in the records.
 - Pallets that block each other, as in a swap, cost one more move: one waits on the floor.
 - A misplaced pallet with an unknown measure is neither moved nor rebooked. It loses its old booking,
@@ -39,6 +42,8 @@ SPEC.md is a brief, so these were decided here. The owner may want otherwise.
   is asked to rescan them. The last reading doesn't win. Repeating a reading does no harm.
 - A slot that has neither a booking nor a reading is left alone: it isn't used, blocked or listed.
 - A booking that would overload its slot is raised as a check if the slot wasn't scanned.
+- If the scan rules out all but one of a pallet's bookings, that one is kept, even if its slot wasn't
+  scanned. It's printed as a correction, but it isn't a new booking.
 - A pallet that had no location and wasn't seen isn't reported.
 - If a pallet's rows in the records give different measures, the largest of each is used.
 - A run is two or more neighbors on one beam, all one bay out the same way. An empty or unscanned

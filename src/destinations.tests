@@ -89,3 +89,27 @@ test "a safe pallet isn't moved if one that has to move can go further instead" 
   expect sketch.moves_text(moves.in_order(racks, choose(warehouse, racks)))
     == "slim:AL00>AL50 mid:AL30>AL10 big:AL20>AL30"
 }
+
+test "nearness goes by aisle, then bay, then level, then side" {
+  expect planned("=heavy", "AL11=heavy BL10 AR92") == "heavy:AL11>AR92"
+  expect planned("=heavy", "AL13=heavy AL22 AR10") == "heavy:AL13>AR10"
+  expect planned("=heavy", "AL13=heavy AL10 AR12") == "heavy:AL13>AR12"
+  expect planned("=heavy", "AR13=heavy AL12 AR12") == "heavy:AR13>AR12"
+}
+
+test "of two pallets that want the same slot, the one that's first in the slots file gets it" {
+  expect planned("=heavy1 =heavy2", "AL11=heavy1 AL41=heavy2 AL40 BL90")
+    == "heavy1:AL11>AL40 heavy2:AL41>BL90"
+  expect planned("=heavy1 =heavy2", "AL11=heavy1 AL41=heavy2 AL40")
+    == "heavy1:AL11>AL40 heavy2:AL41>floor"
+}
+
+test "a stray that's put back leaves no one else its slot, even if that had become free" {
+  warehouse = sketch.warehouse("=a")
+  stray = mover_at("AL10", "a", warehouse) else panic("it's measured")
+  var allocation = Allocation {}, tried = Tried {}
+  for slot in [SlotId("AL10"), SlotId("AL20")] { allocation.free[slot] = warehouse.slot(slot) }
+  allocation.give("AL20", stray)
+  expect allocation.put_back(stray, edit tried)
+  expect allocation.free.keys() == ["AL20"] and allocation.given.is_empty()
+}

@@ -42,6 +42,10 @@ test "a correction names every old booking, or none" {
     """)
 }
 
+test "a missing pallet's check names every slot that it was booked in" {
+  expect lines("AL10=a AL20=a", "AL10 AL20").has("Find a it was booked in AL10 and AL20")
+}
+
 test "each check says what to do and why" {
   report = lines("AL00=unmeasured AL51=heavy", "AL10=unmeasured AL20=x AL20 AL30=y AL40=y")
   expect has_lines(report, """
