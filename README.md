@@ -58,25 +58,48 @@ They are comma-separated UTF-8 with a header row. Columns may be in any order, a
 | SCAN | `slot,pallet` | Write `EMPTY` for an empty slot. A slot that's left out, or has a blank pallet, wasn't scanned. |
 
 ## How sure it is
-**Proved,** of the plan that's made from the files' contents:
-- A pallet is only rebooked to a slot that was scanned, and only if its height and weight are both
-  known and within that slot's limits.
+The proofs start from the files' contents once they've been read, and stop at the plan, before it's
+printed. They take the scan to be true and current.
+
+**Proved,** of the whole plan (`make` in src/plan.stet):
+- The racks that the plan works from are exactly the scan after the plan's moves. Every reading that
+  no other contradicts is used, and nothing else is. So a slot only counts as empty if it was read
+  that way and no other, or a move has emptied it.
+- A pallet only gets a new booking in the scanned slot where it stands after the moves, and only if
+  its height and weight are both known and within that slot's limits.
 - After the corrections, no pallet has two locations and no slot has two pallets, even if the records
   began that way.
-- A slot only counts as empty if every reading of it says so, or a move has emptied it.
-- An unscanned slot that had a booking still has one afterward, or is blocked. The booking itself is
-  kept, unless its pallet was found elsewhere, or the slot or the pallet was booked twice.
-- No booking is left that disagrees with what's known to be in the racks after the moves. Each pallet
-  that's known to stand in a slot that can hold it is booked there, and a right record isn't touched.
+- A slot is blocked just if it was booked or read, isn't known to be empty, and ends with no booking.
+  So an unscanned slot that had a booking still has one afterward, or is blocked. The booking itself
+  is kept, unless its pallet was found elsewhere, or the slot or the pallet was booked twice.
+- No booking is left that disagrees with what's known to be in the racks or on the floor after the
+  moves. Each pallet that's known to stand in a slot that can hold it is booked there, and a pallet
+  that stands in its one recorded slot gets no correction.
 
-**Checked on every run,** by rehearsing the moves before anything is printed: each move takes a pallet
-from where it is to the floor, or to a scanned slot that's empty by then and can hold it. No pallet
-that was found is left in a slot that it's known to be too much for.
+**Proved of one step,** while the code around it is only tested:
+- Of the slots that the search holds to be free, it picks a recorded one that can hold the pallet, and
+  otherwise the nearest that can, by aisle, bay, level and side. Which slots are free, and which
+  pallet picks first, are only tested.
+- Adding a row of the records to a pallet keeps the larger of each measure, and never makes 0 one.
 
-**Only tested:** reading the files and printing the plan, that every consistent reading in the scan is
-used, the explanations, the list of checks, and the choice of moves. On small random warehouses, the
-moves are compared with an exhaustive search: as few pallets as possible are left on the floor, and a
-safe pallet only moves when that needs one to.
+**Checked on every run,** by rehearsing the moves before anything is printed. It's proved that a plan
+that gets through the rehearsal keeps these rules. One that didn't would stop the command with exit
+code 101 and no report, and it's only tested that this never happens.
+- Each move takes a pallet from where it is by then, to the floor or to a scanned slot that's empty by
+  then and can hold it.
+- No pallet that was found is left in a slot that it's known to be too much for.
+- A pallet is only moved if it's too much for its slot, or fits a slot that it isn't booked in. So no
+  driver is sent for one that's safe in its recorded slot, and it keeps that booking.
+
+**Only tested,** by examples and on random warehouses of up to 48 slots in up to three aisles:
+- The choice of moves. As few pallets as possible are left on the floor, by comparison with an
+  exhaustive search and a plain matching. If any one safe pallet that's moved stayed put, another
+  pallet would lose its place. No slot is left empty that would have suited a moved pallet better,
+  and only a ring costs an extra move. The list of moves isn't always the shortest possible.
+- The name of each mismatch, and the list of checks, against plain models.
+- Reading the files, by writing warehouses out and reading them back.
+- Printing the plan, by reading the moves, corrections and blocks back, and posting the CSV a row at
+  a time. test/size.py also acts on what the built command prints for 20,000 slots.
 
 An ordinary count of 100,000 slots takes under a second. With all of those full and shuffled at random,
 it takes about 20 seconds.
