@@ -77,6 +77,16 @@ test "a scan's blank cell isn't an empty slot" {
     == [("S2", :empty), ("S1", :pallet("P1"))]
 }
 
+test "a scan's cell that only looks blank isn't a pallet" {
+  blank = each("\u{a0}", "\u{200b}", "\u{ad}", " \u{3000} ")
+  expect read_scan("slot,pallet\nS1,{blank}\n", two_slots()).is_empty()
+}
+
+test "a no-break space doesn't make a second pallet, which would hide a booking and a weight" {
+  expect records("P1,S1,1000,100\nP1\u{a0},S2,1000,900\n")
+    == records("P1,S1,1000,900\nP1,S2,1000,900\n")
+}
+
 test "a scan of a slot that doesn't exist is refused" {
   expect read_scan("slot,pallet\nS9,P1\n", two_slots()) fails BadInput {
     message: "line 2: slot S9 isn't in the slots file",
