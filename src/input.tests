@@ -1,4 +1,5 @@
 import random
+import unicode
 import ./worlds { Kind, random_world }
 
 const slots_header = "slot,aisle,side,bay,level,max_height_mm,max_weight_kg\n"
@@ -170,4 +171,58 @@ test "a random warehouse that's written to the three files reads back the same" 
 fn measure_cell(measure: Text?, is_given: Bool, edit rng: random.Rng) -> Text {
   known = measure else return ["", "0"][rng.below(2)]
   if is_given { known } else { ["", "0", "1"][rng.below(3)] }
+}
+
+const example_slots: [u8] = embed "../example/slots.csv"
+const example_records: [u8] = embed "../example/records.csv"
+const example_scan: [u8] = embed "../example/scan.csv"
+
+// Characters that print as a space or as nothing: up to 16 from each of Unicode's ranges of them.
+fn unseen_chars() -> List<Char> {
+  var chars = List<Char>()
+  for property in ["White_Space", "Default_Ignorable_Code_Point"] {
+    ranges = unicode.property_ranges(property) else panic("Unicode has it")
+    for range in ranges.chunks(2) {
+      for code in range[0]..=min(range[1], range[0] + 15) {
+        chars.push(Char.of(u32(code)) else panic("it's a character"))
+      }
+    }
+  }
+
+  chars
+}
+
+// Puts some of `padding` around each cell that isn't a number, and around the columns' names.
+fn padded(file: Str, padding: [Char], edit rng: random.Rng) -> Text {
+  var out = csv.Writer.for_programs(',')
+  for row in csv.rows(file, ',') {
+    for cell in row {
+      (before, after) = (rng.sample(padding, rng.below(3)), rng.sample(padding, rng.below(3)))
+      if cell.to_float() is not none {
+        out.write_cell(cell)
+      } else {
+        out.write_cell(before.map(c => "{c}").join("") + cell + after.map(c => "{c}").join(""))
+      }
+    }
+
+    out.end_row()
+  }
+
+  out.take_text()
+}
+
+test "files that look the same are read the same, whatever can't be seen around their cells" (
+  seed: u64,
+) {
+  var rng = random.new(seed)
+  padding = unseen_chars()
+  slots_file = example_slots.utf8_lossy()
+  records_file = example_records.utf8_lossy() + "P101,,1300,1\nP700,,1,1\n,,,\n"
+  scan_file = example_scan.utf8_lossy() + "A-R-4-1,\n"
+
+  slots = read_slots(slots_file)
+  expect read_slots(padded(slots_file, padding, edit rng)) == slots
+  expect read_records(padded(records_file, padding, edit rng), slots)
+    == read_records(records_file, slots)
+  expect read_scan(padded(scan_file, padding, edit rng), slots) == read_scan(scan_file, slots)
 }
