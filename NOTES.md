@@ -49,8 +49,8 @@ SPEC.md is a brief, so these were decided here. The owner may want otherwise.
 - A run is two or more neighbors on one beam, all one bay out the same way. An empty or unscanned
   slot ends it. Two pallets in each other's slots are a swap, and never part of a run.
 - Only a pallet with exactly one booking is explained. The others just get a correction.
-- Labels are compared exactly, apart from spaces around them. Column names, sides and `EMPTY` may be
-  in any case.
+- Labels are compared exactly, apart from spaces of any kind and invisible characters around them. A
+  label that has nothing else is blank. Column names, sides and `EMPTY` may be in any case.
 - A bad row stops the run, with its file and line. That includes a slot that isn't in the slots file,
   so a dock or a staging area has to be exported as no location.
 - Heights are whole millimeters, and weights have at most three decimal places.

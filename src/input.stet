@@ -1,5 +1,6 @@
 // Reads the CSV files. A file with any row that can't be trusted is refused as a whole.
 import csv
+import unicode
 import ./racks { Content, Reading }
 import ./warehouse {
   Kilograms, Limits, Load, Millimeters, PalletId, Place, Record, Side, Slot, SlotId,
@@ -10,10 +11,29 @@ pub data BadInput { message: Text }
 // What a scan has in place of a pallet's label when the slot is empty.
 const empty_word = "EMPTY"
 
-// Labels are printed as they are, so they can't hold anything that a terminal would act on.
-type Label = Text
-  where not it.is_empty(), "can't be blank",
-    it.chars.all(char => not char.is_unsafe_to_print()), "can't have control characters"
+// Spreadsheets and scanners leave no-break spaces and invisible marks around what they write.
+fn visible_part(text: Str) -> Str {
+  unicode.trim_where(text, char => char.is_space() or unicode.is_default_ignorable(char))
+}
+
+// The visible part of a cell. It's printed as it is, so it can't hold anything that a terminal
+// would act on.
+type Cell { text: Text }
+
+Cell is Shown {
+  fn text(self) -> Text { @text }
+}
+
+Cell is FromText {
+  misfit = "can't have control characters"
+
+  fn read(raw: Str) -> Cell? {
+    text = visible_part(raw)
+    if text.chars.any(char => char.is_unsafe_to_print()) { none } else { Cell { text } }
+  }
+}
+
+type Label = Cell where not it.text.is_empty(), "can't be blank"
 
 data SlotRow {
   slot: Label,
@@ -25,8 +45,8 @@ data SlotRow {
   max_weight_kg: Kilograms,
 }
 
-data RecordRow { pallet: Label, slot: Label?, height_mm: Millimeters?, weight_kg: Kilograms? }
-data ScanRow { slot: Label, pallet: Label? }
+data RecordRow { pallet: Label, slot: Cell, height_mm: Millimeters?, weight_kg: Kilograms? }
+data ScanRow { slot: Label, pallet: Cell }
 
 SlotRow is csv.Csv
 RecordRow is csv.Csv
@@ -36,13 +56,13 @@ ScanRow is csv.Csv
 fn each_row<Row: csv.Csv + Owned>(text: Str, handle: fn(Row) fails BadInput) {
   {
     var reader = csv.named_reader(text, ',')
-    reader.rename_columns(name => name.trim().lower_ascii())
+    reader.rename_columns(name => visible_part(name).lower_ascii())
     for column in csv.column_names<Row>() {
       if not reader.names.has(column) { fail BadInput { message: "there's no {column} column" } }
     }
 
     while reader.next() {
-      if reader.row.all(cell => cell.is_blank()) { continue }
+      if reader.row.all(cell => visible_part(cell).is_empty()) { continue }
       row = reader.decode<Row>(csv.RecordOptions { trim_cells: true })
       handle(row) catch e { fail BadInput { message: "line {reader.line}: {e.message}" } }
     }
@@ -75,11 +95,11 @@ fn listed_slot(label: Str, slots: Map<SlotId, Slot>) -> SlotId {
 pub fn read_slots(text: Str) -> Map<SlotId, Slot> {
   var slots = Map<SlotId, Slot>(), aisles = Map<Text, Size>(), names = Map<Place, SlotId>()
   each_row<SlotRow>(text, row => {
-    slot = SlotId(row.slot)
+    slot = SlotId(row.slot.text)
     if slots.has(slot) { fail BadInput { message: "slot {slot} is listed twice" } }
 
-    aisle = aisles.get_or_insert(row.aisle, aisles.size)
-    place = Place { aisle, side: parse_side(row.side), bay: row.bay, level: row.level }
+    aisle = aisles.get_or_insert(row.aisle.text, aisles.size)
+    place = Place { aisle, side: parse_side(row.side.text), bay: row.bay, level: row.level }
     if names.put(place, slot) is some(other) {
       fail BadInput { message: "slots {other} and {slot} have the same aisle, side, bay and level" }
     }
@@ -106,14 +126,14 @@ fn add_measures(edit load: Load, row: RecordRow) {
 pub fn read_records(text: Str, slots: Map<SlotId, Slot>) -> Map<PalletId, Record> {
   var records = Map<PalletId, Record>()
   each_row<RecordRow>(text, row => {
-    if row.pallet.equals_no_case_ascii(empty_word) {
+    if row.pallet.text.equals_no_case_ascii(empty_word) {
       fail BadInput { message: "a pallet can't be called {empty_word}, which marks an empty slot" }
     }
 
     blank = Record { load: Load { height: none, weight: none }, booked: [] }
-    edit record = records.get_or_insert(PalletId(row.pallet), blank)
+    edit record = records.get_or_insert(PalletId(row.pallet.text), blank)
     add_measures(edit record.load, row)
-    if row.slot is some(label) { record.booked.push_unique(listed_slot(label, slots)) }
+    if not row.slot.text.is_empty() { record.booked.push_unique(listed_slot(row.slot.text, slots)) }
   })
 
   records
@@ -123,8 +143,8 @@ pub fn read_records(text: Str, slots: Map<SlotId, Slot>) -> Map<PalletId, Record
 pub fn read_scan(text: Str, slots: Map<SlotId, Slot>) -> List<Reading> {
   var scan = List<Reading>()
   each_row<ScanRow>(text, row => {
-    slot = listed_slot(row.slot, slots)
-    if row.pallet is some(label) { scan.push((slot, parse_content(label))) }
+    slot = listed_slot(row.slot.text, slots)
+    if not row.pallet.text.is_empty() { scan.push((slot, parse_content(row.pallet.text))) }
   })
 
   scan
