@@ -59,6 +59,13 @@ test "each check says what to do and why" {
   expect report.has("AL00 isn't known to be empty")
 }
 
+test "a label that's booked in many slots doesn't stretch the other corrections" {
+  bookings = List.filled_by(10, bay => "BL{bay}0=RESERVED BR{bay}0=RESERVED").join(" ")
+  warehouse = sketch.warehouse("AL10=a {bookings}")
+  report = for_office(warehouse, plan.make(warehouse, sketch.scan("AL10 AL20=a")))
+  expect report.lines().has("  a         from AL10  to AL20")
+}
+
 // Returns the rows under a title, with single spaces between their words.
 fn rows_under(title: Str, report: Str) -> List<Text> {
   part = report.split_text("\n\n").first_where(text => text.starts_with(title)) else return []
