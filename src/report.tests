@@ -1,3 +1,4 @@
+import random
 import ./plan
 import ./sketch
 import ./worlds { Kind, random_world }
@@ -121,4 +122,18 @@ test "the office is shown each record that changes, each block and each check" (
     expect rows_under("OFFICE: block", report) == blocked
     expect rows_under("CHECK", report).size == made.checks.size
   }
+}
+
+test "in any section, a very long cell costs only its own length" (seed: u64) {
+  var rng = random.new(seed)
+  var rows = List<List<Text>>()
+  for _ in 0..20 {
+    rows.push(List.filled_by(rng.between(2, 5), _ => "x".repeat(rng.between(1, 30))))
+  }
+
+  before = section("TITLE", rows).size
+  edit row = rows[rng.below(rows.size)]
+  extra = rng.between(200, 5000)
+  row[rng.below(row.size)].add("x".repeat(extra))
+  expect section("TITLE", rows).size <= before + extra
 }
