@@ -39,12 +39,37 @@ fn summary(warehouse: Warehouse, plan: Plan) -> Text {
     + "To do: {move_count}, {correction_count}, {block_count} to block, {check_count}.\n"
 }
 
+// A cell that's wider than a terminal can't be lined up anyway, so it doesn't widen its column.
+const max_column_width = 80
+
 // Returns nothing if there are no rows.
 fn section(title: Str, rows: [List<Text>]) -> Text {
   if rows.is_empty() { return "" }
+  widths = column_widths(rows)
   var text = "\n{title}\n"
-  for line in unicode.format_table(rows, []).lines() { text.add("  {line}\n") }
+  for row in rows {
+    for column, cell in row {
+      is_last = column == row.size - 1
+      text.add("  {unicode.pad_end(cell, if is_last { 0 } else { widths[column] })}")
+    }
+
+    text.add("\n")
+  }
+
   text
+}
+
+fn column_widths(rows: [List<Text>]) -> List<Int> {
+  var widths = List<Int>()
+  for row in rows {
+    widths.grow_to(row.size, 0)
+    for column, cell in row {
+      width = unicode.display_width(cell)
+      if width <= max_column_width { widths[column] = max(widths[column], width) }
+    }
+  }
+
+  widths
 }
 
 fn what_happened(found: [Mismatch]) -> Text {
