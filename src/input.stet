@@ -133,8 +133,12 @@ pub fn read_records(text: Str, slots: Map<SlotId, Slot>) -> Map<PalletId, Record
     blank = Record { load: Load { height: none, weight: none }, booked: [] }
     edit record = records.get_or_insert(PalletId(row.pallet.text), blank)
     add_measures(edit record.load, row)
-    if not row.slot.text.is_empty() { record.booked.push_unique(listed_slot(row.slot.text, slots)) }
+    if not row.slot.text.is_empty() { record.booked.push(listed_slot(row.slot.text, slots)) }
   })
+
+  for _, edit record in records {
+    if record.booked.size > 1 { record.booked = Set.of(record.booked).keys() }
+  }
 
   records
 }
