@@ -3,6 +3,7 @@
 # the same size. It compares processor times, so it doesn't depend on the machine's speed or load.
 import csv
 import os
+import random
 import resource
 import subprocess
 
@@ -41,3 +42,26 @@ def all_missing(label_of):
 
 
 compare("one label in every slot", all_missing(lambda _: "RESERVED"), all_missing(lambda n: f"P{n}"))
+
+
+# Fills 20,000 slots with pallets that fit them, and then shuffles three in ten of the pallets.
+def full_and_mixed(sizes, load_for):
+    rng = random.Random(1)
+    limits = [sizes[n % len(sizes)] for n in range(20_000)]
+    mixed = rng.sample(range(len(limits)), 6000)
+    source = dict(zip(mixed, rng.sample(mixed, len(mixed))))
+    records = [(f"P{n}", n, *load_for(*limit, rng)) for n, limit in enumerate(limits)]
+    return seconds(limits, records, [(n, f"P{source.get(n, n)}") for n in range(len(limits))])
+
+
+def unrelated(height, weight, rng):
+    return height - rng.randint(0, 500), weight - rng.randint(0, 400)
+
+
+def taller_is_lighter(height, weight, rng):
+    spare = rng.randint(0, 500)
+    return height - spare, weight - (500 - spare) * 4 // 5
+
+
+compare("tall light and short heavy pallets",
+        full_and_mixed(LEVELS, taller_is_lighter), full_and_mixed(LEVELS, unrelated))
