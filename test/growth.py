@@ -65,3 +65,28 @@ def taller_is_lighter(height, weight, rng):
 
 compare("tall light and short heavy pallets",
         full_and_mixed(LEVELS, taller_is_lighter), full_and_mixed(LEVELS, unrelated))
+
+
+def taller_is_heavier(height, weight, rng):
+    spare = rng.randint(0, 400)
+    return height - spare, weight - spare
+
+
+# Gives each pallet the measures of the first one that fits just the same slots.
+def alike(sizes, load_for):
+    first = {}
+
+    def load(height, weight, rng):
+        own = load_for(height, weight, rng)
+        return first.setdefault(tuple(own[0] <= size[0] and own[1] <= size[1] for size in sizes), own)
+
+    return load
+
+
+# The work depends on which slots each pallet fits, and not on how finely it was measured.
+draw = random.Random(2)
+for count in [3, 6, 12]:
+    sizes = [(draw.randint(1200, 2000), draw.randint(500, 1200)) for _ in range(count)]
+    for shape in [unrelated, taller_is_heavier, taller_is_lighter]:
+        compare(f"{count} sizes of slot, {shape.__name__}",
+                full_and_mixed(sizes, shape), full_and_mixed(sizes, alike(sizes, shape)))
