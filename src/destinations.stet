@@ -3,8 +3,8 @@ import ./moves { Destinations }
 import ./racks { Racks }
 import ./warehouse { Limits, PalletId, Place, Slot, SlotId, Warehouse }
 
-// A measured pallet that may be moved. `needs` is the least that a slot has to allow, and `homes`
-// are the slots that it's booked in.
+// A measured pallet that may be moved. `needs` is the least that a slot has to allow, rounded up to
+// the warehouse's sizes of slot, and `homes` are the slots that it's booked in.
 data Mover { pallet: PalletId, from: SlotId, place: Place, needs: Limits, homes: List<SlotId> }
 
 data Given { slot: Slot, to: Mover }
@@ -17,13 +17,14 @@ type Allocation { free: Map<SlotId, Slot> = Map(), given: Map<SlotId, Given> = M
 // making room. The floor is the last resort.
 pub fn choose(warehouse: Warehouse, racks: Racks) -> Destinations {
   var destinations = Destinations(), allocation = Allocation {}, waiting = List<Mover>()
+  sizes = Set.of(warehouse.slots.map((_, slot) => slot.limits)).keys()
   for id, slot in warehouse.slots {
     match racks.contents.get(id) else continue {
       :empty => allocation.free[id] = slot
       :pallet(pallet) => if warehouse.is_overloaded(id, pallet) {
         allocation.free[id] = slot
         destinations[pallet] = :floor
-        if mover_at(id, pallet, warehouse) is some(mover) { waiting.push(mover) }
+        if mover_at(id, pallet, warehouse, sizes) is some(mover) { waiting.push(mover) }
       }
     }
   }
@@ -33,7 +34,7 @@ pub fn choose(warehouse: Warehouse, racks: Racks) -> Destinations {
 
   // Only now are safe pallets considered, since each one that moves makes the list longer.
   if not waiting.is_empty() {
-    helpers = allocation.needed_strays(safe_strays(warehouse, racks), waiting)
+    helpers = allocation.needed_strays(safe_strays(warehouse, racks, sizes), waiting)
     allocation.make_room(helpers, edit waiting)
   }
 
@@ -46,20 +47,45 @@ pub fn choose(warehouse: Warehouse, racks: Racks) -> Destinations {
 
 // Returns the pallets that could be rebooked where they stand, but may give way to one that can't.
 // Each comes with the slot that it's in.
-fn safe_strays(warehouse: Warehouse, racks: Racks) -> List<Given> {
+fn safe_strays(warehouse: Warehouse, racks: Racks, sizes: [Limits]) -> List<Given> {
   warehouse.slots.filter_map((id, slot) => {
     :pallet(pallet) = try racks.contents.get(id) else return none
-    mover = try mover_at(id, pallet, warehouse)
-    if not warehouse.can_hold(id, pallet) or mover.homes.has(id) { return none }
-    Given { slot, to: mover }
+    if not warehouse.can_hold(id, pallet) or warehouse.record(pallet).booked.has(id) { return none }
+    Given { slot, to: try mover_at(id, pallet, warehouse, sizes) }
   })
 }
 
-// Returns none if the pallet lacks a measure, since no slot is then known to hold it.
-fn mover_at(from: SlotId, pallet: PalletId, warehouse: Warehouse) -> Mover? {
+// Returns none if no slot is known to hold the pallet, as when it lacks a measure.
+fn mover_at(from: SlotId, pallet: PalletId, warehouse: Warehouse, sizes: [Limits]) -> Mover? {
   record = try warehouse.records.get(pallet)
-  needs = Limits { height: try record.load.height, weight: try record.load.weight }
+  measures = Limits { height: try record.load.height, weight: try record.load.weight }
+  needs = try rounded_up(measures, sizes)
   Mover { pallet, from, place: warehouse.place(from), needs, homes: record.booked }
+}
+
+// Returns the most that a pallet could measure and still fit the same sizes of slot, or none if it
+// fits none. Pallets that fit the same slots then have the same needs, so a search tries only one.
+fn rounded_up(measures: Limits, sizes: [Limits]) -> Limits? {
+  claim every size in sizes {
+    is_within(measures, size) == (result is some(needs) and is_within(needs, size))
+  }
+
+  var rounded: Limits? = none
+  for at, size in sizes {
+    invariant if rounded is some(needs) { is_within(measures, needs) }
+    invariant every done in sizes[..at] {
+      if is_within(measures, done) { rounded is some(needs) and is_within(needs, done) }
+    }
+
+    if not is_within(measures, size) { continue }
+    least = rounded else size
+    rounded = Limits {
+      height: min(least.height, size.height),
+      weight: min(least.weight, size.weight),
+    }
+  }
+
+  rounded
 }
 
 fn is_within(needs: Limits, limits: Limits) -> Bool {

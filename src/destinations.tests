@@ -106,7 +106,8 @@ test "of two pallets that want the same slot, the one that's first in the slots 
 
 test "a stray that's put back leaves no one else its slot, even if that had become free" {
   warehouse = sketch.warehouse("=a")
-  stray = mover_at("AL10", "a", warehouse) else panic("it's measured")
+  stray =
+    mover_at("AL10", "a", warehouse, [warehouse.slot("AL10").limits]) else panic("it's measured")
   var allocation = Allocation {}, tried = Tried {}
   for slot in [SlotId("AL10"), SlotId("AL20")] { allocation.free[slot] = warehouse.slot(slot) }
   allocation.give("AL20", stray)
