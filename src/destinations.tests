@@ -57,6 +57,11 @@ test "a safe pallet isn't moved while there's a free slot" {
   expect planned("AL10=heavy AL11=a", "AL10=a AL11=heavy BR90") == "heavy:AL11>BR90"
 }
 
+test "a recorded slot is kept for its own pallet, even one that only moves to make room" {
+  expect planned("=tall =tall_heavy AL21=tall2", "AL12=tall AL21 AL33=tall_heavy AL81 AL90=tall2")
+    == "tall:AL12>AL81 tall2:AL90>AL21 tall_heavy:AL33>AL90"
+}
+
 test "a pallet in its recorded slot never gives way" {
   expect planned("AL10=a AL20=heavy", "AL10=a AL11=heavy") == "heavy:AL11>floor"
 }
