@@ -1,8 +1,9 @@
 // Tries whole plans on random warehouses, against a plain model of the rules in NOTES.md. The model
 // uses none of the program's own rules.
+import random
 import ./plan { Plan }
 import ./racks { Content }
-import ./warehouse { PalletId, SlotId }
+import ./warehouse { Load, PalletId, Record, SlotId }
 import ./worlds { Kind, World, random_world }
 
 test "drivers can make every move, and then the racks are safe and agree with the records" (
@@ -154,12 +155,38 @@ test "a pallet only loses its recorded slot to one that's booked there too, or h
   made = world.plan()
   (known, _) = world.after_moves(made)
   before = world.known()
-  for (pallet, from) in world.moved(made) {
+  for (pallet, _) in world.moved(made) {
     [home] = world.booked(pallet) else continue
-    if not (world.is_too_much(from, pallet) and world.holds(home, pallet)) { continue }
+    if not world.holds(home, pallet) { continue }
     some(:pallet(taker)) = known.get(home) else continue
     if before.get(home) == :pallet(taker) or world.booked(taker).has(home) { continue }
     expect slots_with(known, :empty).all(spare => not world.holds(spare, taker))
+  }
+}
+
+test "if all of the moved pallets could be in their recorded slots, they all are" (seed: u64) {
+  // Eight slots are booked as they should be, and then their contents are shuffled.
+  var world = random_world(:packed, seed), rng = random.new(seed), stock = List<Content>()
+  var slots = rng.sample(world.warehouse.slots.keys(), 8)
+  world.warehouse.records.clear()
+  for slot in slots {
+    limits = world.warehouse.slots[slot].limits
+    load = Load { height: max(limits.height - rng.below(3), 1), weight: limits.weight }
+    if rng.below(6) == 0 {
+      stock.push(:empty)
+    } else {
+      world.warehouse.records[PalletId("of {slot}")] = Record { load, booked: [slot] }
+      stock.push(:pallet(PalletId("of {slot}")))
+    }
+  }
+
+  rng.shuffle(edit slots)
+  world.scan = List.filled_by(slots.size, at => (slots[at], stock[at]))
+  made = world.plan()
+  moved = world.moved(made)
+  cleared = slots_with(world.known(), :empty) + moved.map(mover => mover.1)
+  if moved.all(mover => cleared.has(world.booked(mover.0)[0])) {
+    expect moved.all(mover => not made.corrections.has(mover.0))
   }
 }
 
