@@ -29,9 +29,9 @@ SPEC.md is a brief, so these were decided here. The owner may want otherwise.
 ## Other rules
 - A pallet that has to move goes to its recorded slot if that's free and can hold it, and otherwise to
   the nearest that can: by aisle, then bay, then level, and then on its own side. It gives up either
-  to a pallet that has no other.
+  to a pallet that has no other free slot when its turn comes.
 - If two pallets want the same free slot, one that's booked there gets it, and otherwise the one whose
-  slot comes first in the slots file.
+  slot comes first in the slots file. Pallets that only move to make room take their turns last.
 - A pallet for which no room can be made goes to the floor, and has no location in the records.
 - Pallets that block each other, as in a swap, cost one more move: one waits on the floor.
 - A misplaced pallet with an unknown measure is neither moved nor rebooked. It loses its old booking,

@@ -16,31 +16,40 @@ type Allocation { free: Map<SlotId, Slot> = Map(), given: Map<SlotId, Given> = M
 // then stays as it is. Failing that it goes to the nearest that can hold it, if need be by
 // making room. The floor is the last resort.
 pub fn choose(warehouse: Warehouse, racks: Racks) -> Destinations {
-  var destinations = Destinations(), allocation = Allocation {}, waiting = List<Mover>()
+  var destinations = Destinations(), free = Map<SlotId, Slot>(), movers = List<Mover>()
   sizes = Set.of(warehouse.slots.map((_, slot) => slot.limits)).keys()
   for id, slot in warehouse.slots {
     match racks.contents.get(id) else continue {
-      :empty => allocation.free[id] = slot
+      :empty => free[id] = slot
       :pallet(pallet) => if warehouse.is_overloaded(id, pallet) {
-        allocation.free[id] = slot
+        free[id] = slot
         destinations[pallet] = :floor
-        if mover_at(id, pallet, warehouse, sizes) is some(mover) { waiting.push(mover) }
+        if mover_at(id, pallet, warehouse, sizes) is some(mover) { movers.push(mover) }
       }
     }
   }
 
-  waiting.retain(mover => not allocation.send_home(mover))
-  allocation.send_all(edit waiting)
+  var allocation = Allocation { free }, waiting = copy movers
+  allocation.place(edit waiting)
 
   // Only now are safe pallets considered, since each one that moves makes the list longer.
   if not waiting.is_empty() {
-    helpers = allocation.needed_strays(safe_strays(warehouse, racks, sizes), waiting)
-    allocation.make_room(helpers, edit waiting)
+    helpers = allocation.needed_strays(safe_strays(warehouse, racks, sizes), edit waiting)
+
+    // Those that have to move after all have a claim to their recorded slots too, so start again.
+    left_out = Set.of(waiting.map(mover => mover.pallet))
+    movers.retain(mover => not left_out.has(mover.pallet))
+    for helper in helpers {
+      free[helper.to.from] = helper.slot
+      movers.push(helper.to)
+    }
+
+    allocation = Allocation { free }
+    allocation.place(edit movers)
+    if not movers.is_empty() { panic("the trial found room for all of these") }
   }
 
-  for slot, given in allocation.given {
-    if slot != given.to.from { destinations[given.to.pallet] = :slot(slot) }
-  }
+  for slot, given in allocation.given { destinations[given.to.pallet] = :slot(slot) }
 
   destinations
 }
@@ -227,6 +236,12 @@ fn Allocation.send_home(edit self, mover: Mover) -> Bool {
   true
 }
 
+// Gives out the recorded slots first. Leaves in `waiting` the pallets that there's no room for.
+fn Allocation.place(edit self, edit waiting: List<Mover>) {
+  waiting.retain(mover => not @send_home(mover))
+  @send_all(edit waiting)
+}
+
 // Leaves in `waiting` the pallets for which no room can be made.
 fn Allocation.send_all(edit self, edit waiting: List<Mover>) {
   // Free slots only get fewer, so what one search fails to place, later ones needn't try.
@@ -239,18 +254,14 @@ fn Allocation.send_all(edit self, edit waiting: List<Mover>) {
   })
 }
 
-// Tries the waiting pallets again, and lets them displace these strays.
-fn Allocation.make_room(edit self, strays: [Given], edit waiting: List<Mover>) {
-  for stray in strays { @given[stray.to.from] = stray }
-  @send_all(edit waiting)
-}
-
 // Returns strays that make as much room as all of them could, and of which none can be spared. A
 // search may displace one that it could have done without, or that a later search makes needless.
-// So this makes room in a trial, and then puts back each stray that it can.
-fn Allocation.needed_strays(self, strays: [Given], waiting: [Mover]) -> List<Given> {
-  var trial = copy self, left_out = copy waiting
-  trial.make_room(strays, edit left_out)
+// So this makes room in a trial, and then puts back each stray that it can. It leaves in `waiting`
+// the pallets that there's still no room for.
+fn Allocation.needed_strays(self, strays: [Given], edit waiting: List<Mover>) -> List<Given> {
+  var trial = copy self
+  for stray in strays { trial.given[stray.to.from] = stray }
+  trial.send_all(edit waiting)
   trial.given.retain((slot, given) => slot != given.to.from)
   displaced = strays.filter(stray => trial.given.has(stray.to.from))
 
