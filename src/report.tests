@@ -60,6 +60,11 @@ test "each check says what to do and why" {
   expect report.has("AL00 isn't known to be empty")
 }
 
+test "a pallet that's left on the floor for want of a measure has to be measured" {
+  expect lines("AL10=heavy_unmeasured", "AL10 AL11=heavy_unmeasured")
+    .has("Measure heavy_unmeasured it goes to the floor, and can't be given a slot until then")
+}
+
 test "a label that's booked in many slots doesn't stretch the other corrections" {
   bookings = List.filled_by(10, bay => "BL{bay}0=RESERVED BR{bay}0=RESERVED").join(" ")
   warehouse = sketch.warehouse("AL10=a {bookings}")
