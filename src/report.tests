@@ -129,6 +129,20 @@ test "the office is shown each record that changes, each block and each check" (
   }
 }
 
+test "a pallet that's found and ends unbooked is to be measured, just if it lacks a measure" (
+  seed: u64,
+) {
+  world = random_world(each(Kind.all), seed)
+  made = world.plan()
+  rows = rows_under("CHECK", for_office(world.warehouse, made))
+  found = world.known().values()
+  for pallet, record in world.warehouse.records {
+    is_stranded = found.has(:pallet(pallet)) and world.booked_after(made, pallet).is_empty()
+    lacks_measure = record.load.height is none or record.load.weight is none
+    expect rows.any(row => row.starts_with("Measure {pallet} ")) == (is_stranded and lacks_measure)
+  }
+}
+
 test "in any section, a very long cell costs only its own length" (seed: u64) {
   var rng = random.new(seed)
   var rows = List<List<Text>>()
