@@ -36,7 +36,7 @@ SPEC.md is a brief, so these were decided here. The owner may want otherwise.
 - Pallets that block each other, as in a swap, cost one more move: one waits on the floor.
 - A misplaced pallet with an unknown measure is neither moved nor rebooked. It loses its old booking,
   its slot is blocked, and someone is asked to measure it. If its known measure is already too much
-  for the slot, it goes to the floor.
+  for the slot, it goes to the floor instead of blocking the slot, and still has to be measured.
 - A pallet that isn't in the records is neither moved nor booked, and its slot is blocked.
 - If a slot is read in two ways, or a pallet in two slots, those slots count as unscanned, and someone
   is asked to rescan them. The last reading doesn't win. Repeating a reading does no harm.

@@ -10,6 +10,7 @@ pub type Check =
   | maybe_overloaded(SlotId, PalletId)  // It's unchecked, and its booked pallet is too much for it.
   | unrecorded(SlotId, PalletId)
   | unmeasured(SlotId, PalletId)
+  | unmeasured_on_floor(PalletId)
   | missing(PalletId)
 
 // `racks` is how they'll be after the moves. Slots come first, in the order of the slots file.
@@ -24,7 +25,7 @@ pub fn find(
     if not racks.contents.has(slot) { readings.get_or_insert(slot, Set()).add(content) }
   }
 
-  var released = Set<SlotId>(), kept = Map<SlotId, PalletId>(), missing = List<Check>()
+  var released = Set<SlotId>(), kept = Map<SlotId, PalletId>(), of_pallets = List<Check>()
   for pallet, record in warehouse.records {
     correction = corrections.get(pallet)
     for slot in record.booked {
@@ -36,7 +37,11 @@ pub fn find(
     }
 
     if correction is some(change) and change.to is none and not racks.has_found(pallet) {
-      missing.push(:missing(pallet))
+      of_pallets.push(:missing(pallet))
+    }
+
+    if racks.on_floor.has(pallet) and (record.load.height is none or record.load.weight is none) {
+      of_pallets.push(:unmeasured_on_floor(pallet))
     }
   }
 
@@ -61,7 +66,7 @@ pub fn find(
     }
   }
 
-  checks + missing
+  checks + of_pallets
 }
 
 fn unbookable(slot: SlotId, pallet: PalletId, warehouse: Warehouse) -> Check? {

@@ -68,24 +68,29 @@ fn World.checks_of(self, slot: SlotId, content: Content?, made: Plan) -> List<Ch
 test "the checks are the model's, in the order of the files" (seed: u64) {
   world = random_world(each(Kind.all), seed)
   made = world.plan()
-  (known, _) = world.after_moves(made)
+  (known, floor) = world.after_moves(made)
   seen = world.known().values()
-  missing = world.warehouse.records.keys().filter(pallet => {
-    not world.booked(pallet).is_empty()
+  of_pallets = world.warehouse.records.filter_map((pallet, record) => {
+    if floor.has(pallet) and (record.load.height is none or record.load.weight is none) {
+      return Check.unmeasured_on_floor(pallet)
+    }
+
+    is_missing = not world.booked(pallet).is_empty()
       and world.booked_after(made, pallet).is_empty()
       and not seen.has(:pallet(pallet))
+    if is_missing { Check.missing(pallet) } else { none }
   })
 
   expect made.checks
     == world.warehouse.slots.keys().flat_map(slot => world.checks_of(slot, known.get(slot), made))
-      + missing.map(pallet => Check.missing(pallet))
+      + of_pallets
 }
 
 fn slot_to_visit(check: Check) -> SlotId? {
   match check {
     :conflicting(slot, _) | :read_twice(slot, _) | :unscanned(slot) => slot
     :maybe_overloaded(slot, _) | :unrecorded(slot, _) | :unmeasured(slot, _) => slot
-    :missing(_) => none
+    :unmeasured_on_floor(_) | :missing(_) => none
   }
 }
 

@@ -201,6 +201,10 @@ fn check_row(check: Check, warehouse: Warehouse) -> List<Text> {
       "Measure {pallet}",
       "it's in {slot}, which may not hold it safely",
     ]
+    :unmeasured_on_floor(pallet) => [
+      "Measure {pallet}",
+      "it goes to the floor, and can't be given a slot until then",
+    ]
     :missing(pallet) => [
       "Find {pallet}",
       "it was booked in {locations(warehouse.record(pallet).booked)}",

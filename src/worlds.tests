@@ -184,6 +184,7 @@ test "the random warehouses have every kind of mismatch, check and move" {
   expect checks.any(check => check is :maybe_overloaded(_, _))
   expect checks.any(check => check is :unrecorded(_, _))
   expect checks.any(check => check is :unmeasured(_, _))
+  expect checks.any(check => check is :unmeasured_on_floor(_))
   expect checks.any(check => check is :missing(_))
 
   expect plans.any(made => made.moves.any(move => move.from is :floor))
