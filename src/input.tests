@@ -53,6 +53,15 @@ test "a slot that can't be trusted is refused" {
     == "line 2: a row has a different number of cells than the header"
 }
 
+test "a side is L, R, left or right, in any case, and nothing else" {
+  for (side, expected) in [("l", Side.left), ("LEFT", :left), ("R", :right), ("Right", :right)] {
+    expect read_slots(slots_header + "S1,A,{side},1,0,9,9\n")["S1"].place.side == expected
+  }
+
+  other = each("a", "b", "0", "1", "le", "lr", "lh", "rh", "rear", "lefts", "odd", "even")
+  expect slots_error("S1,A,{other},1,0,9,9\n") == "line 2: side must be L or R"
+}
+
 test "a record that can't be trusted is refused" {
   expect records_error("P1,S9,1,1\n") == "line 2: slot S9 isn't in the slots file"
   expect records_error("empty,S1,1,1\n")
