@@ -14,6 +14,18 @@ SPEC.md is a brief, so these were decided here. The owner may want otherwise.
 - **May a pallet that's safe be moved to make room for one that isn't?** Only if it's in the wrong
   slot itself, and the other would otherwise be left on the floor, however the rest of the pallets
   that move were arranged. Another choice of safe pallets might still have taken fewer moves.
+- **Which matters more, fewer moves or pallets in their recorded and nearest slots?** The slots do.
+  So two swapped pallets that can't stay are swapped back in three moves, though two would do if
+  other slots were free. The other way would save drivers moves, and give the office more to post.
+- **What does a slot's limit of 0 mean?** That it holds nothing, so any measured pallet in it is taken
+  out, even from its recorded slot. A pallet's measure of 0 means unknown. If the slots file uses 0
+  that way too, such a slot should instead be left as it is and never filled.
+- **May a double booking be settled on an unscanned slot that's too small for the pallet?** It is, if
+  the scan rules out the pallet's other bookings, and someone is asked to scan it. It's an old
+  booking, but the office reads it as a correction to that slot. It could be dropped and blocked.
+- **Can an export be cut short?** It's taken to be whole. A last row that's cut from 900 kg to 9 reads
+  as a light pallet. Refusing a file with no final line break would catch that, but would also refuse
+  some good files.
 - **Does the scan cover the racks as they are now?** It's taken to. The files have no times, so a
   pallet that was properly moved between the scan and the export shows as misplaced.
 

@@ -47,9 +47,11 @@ corrections for a stock system, as `action,slot,pallet,after_move`. Its actions 
 and `book`, to be posted in order once the moves are done.
 
 The exit code is 0 if there's nothing to do, 1 if there is, 2 for bad input and 3 if output was lost.
+It's 141 if the output's reader went away, as with `| head`.
 
 ## The files
-They are comma-separated UTF-8 with a header row. Columns may be in any order, and others are ignored.
+They are comma-separated UTF-8 with a header row. Columns may be in any order, and others are ignored,
+but no two may have the same name.
 
 | File | Columns | |
 |-|-|-|
@@ -80,6 +82,8 @@ printed. They take the scan to be true and current.
 - Of the slots that the search holds to be free, it picks a recorded one that can hold the pallet, and
   otherwise the nearest that can, by aisle, bay, level and side. Which slots are free, and which
   pallet picks first, are only tested.
+- The search rounds a pallet's measures up to a list of sizes of slot, and that never changes which of
+  those sizes can hold it. That it's given the right measures and sizes is only tested.
 - Adding a row of the records to a pallet keeps the larger of each measure, and never makes 0 one.
 
 **Checked on every run,** by rehearsing the moves before anything is printed. It's proved that a plan
@@ -95,11 +99,15 @@ code 101 and no report, and it's only tested that this never happens.
 - The choice of moves. As few pallets as possible are left on the floor, by comparison with an
   exhaustive search and a plain matching. If any one safe pallet that's moved stayed put, another
   pallet would lose its place. No slot is left empty that would have suited a moved pallet better,
-  and only a ring costs an extra move. The list of moves isn't always the shortest possible.
+  and only a ring costs an extra move. If all of the moved pallets could be in their recorded slots,
+  they are. The list of moves isn't always the shortest possible.
 - The name of each mismatch, and the list of checks, against plain models.
-- Reading the files, by writing warehouses out and reading them back.
+- Reading the files, by writing warehouses out and reading them back, and by padding their labels
+  with spaces and invisible characters.
 - Printing the plan, by reading the moves, corrections and blocks back, and posting the CSV a row at
   a time. test/size.py also acts on what the built command prints for 20,000 slots.
 
-An ordinary count of 100,000 slots takes under a second. With all of those full and shuffled at random,
-it takes about 20 seconds.
+An ordinary count of 100,000 slots takes about a second at most. Making room in a warehouse that's full
+and shuffled at random is slower, and the more so the more sizes of slot it has. That takes 10 seconds
+to a few minutes for 100,000 slots of five sizes, 25 seconds for 20,000 slots of 300 sizes, and
+10 seconds for 4,000 slots that all differ.
