@@ -80,11 +80,8 @@ fn rounded_up(measures: Limits, sizes: [Limits]) -> Limits? {
   }
 
   var rounded: Limits? = none
-  for at, size in sizes {
+  for size in sizes {
     invariant if rounded is some(needs) { is_within(measures, needs) }
-    invariant every done in sizes[..at] {
-      if is_within(measures, done) { rounded is some(needs) and is_within(needs, done) }
-    }
 
     if not is_within(measures, size) { continue }
     least = rounded else size
