@@ -107,7 +107,7 @@ code 101 and no report, and it's only tested that this never happens.
 - Printing the plan, by reading the moves, corrections and blocks back, and posting the CSV a row at
   a time. test/size.py also acts on what the built command prints for 20,000 slots.
 
-An ordinary count of 100,000 slots takes about a second at most. Making room in a warehouse that's full
-and shuffled at random is slower, and the more so the more sizes of slot it has. That takes 10 seconds
-to a few minutes for 100,000 slots of five sizes, 25 seconds for 20,000 slots of 300 sizes, and
-10 seconds for 4,000 slots that all differ.
+An ordinary count of 100,000 slots takes under a second. Making room in a warehouse that's full and
+shuffled at random is slower, and the more so the more sizes of slot it has. That takes 10 to 45
+seconds for 100,000 slots of five sizes, about 35 for 20,000 slots of 300 sizes, and about 12 for
+4,000 slots that all differ. In that last case, twice the slots take some eight times as long.
