@@ -60,7 +60,7 @@ fn safe_strays(warehouse: Warehouse, racks: Racks, sizes: [Limits]) -> List<Give
   warehouse.slots.filter_map((id, slot) => {
     :pallet(pallet) = try racks.contents.get(id) else return none
     if not warehouse.can_hold(id, pallet) or warehouse.record(pallet).booked.has(id) { return none }
-    Given { slot, to: try mover_at(id, pallet, warehouse, sizes) }
+    Given { slot, to: mover_at(id, pallet, warehouse, sizes) else panic("it fits its own slot") }
   })
 }
 
