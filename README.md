@@ -99,8 +99,8 @@ code 101 and no report, and it's only tested that this never happens.
 - The choice of moves. As few pallets as possible are left on the floor, by comparison with an
   exhaustive search and a plain matching. If any one safe pallet that's moved stayed put, another
   pallet would lose its place. No slot is left empty that would have suited a moved pallet better,
-  and only a ring costs an extra move. If all of the moved pallets could be in their recorded slots,
-  they are. The list of moves isn't always the shortest possible.
+  and only a ring costs an extra move. If each moved pallet has one recorded slot, and all could be in
+  theirs, they are. The list of moves isn't always the shortest possible.
 - The name of each mismatch, and the list of checks, against plain models.
 - Reading the files, by writing warehouses out and reading them back, and by padding their labels
   with spaces and invisible characters.
