@@ -1,35 +1,12 @@
 # Notes
 
 ## Open questions
-SPEC.md is a brief, so these were decided here. The owner may want otherwise.
-
-- **What does "safely hold" cover?** Only the slot's own height and weight limits, and a pallet that
-  is exactly at a limit fits. So the height limit has to allow for lifting clearance already. The
-  total load on a beam or a bay isn't checked.
-- **What happens to a pallet that isn't where it's recorded, and wasn't seen anywhere else?** It
-  stays in the records with no location, and someone is asked to look for it. It's never written off.
-- **What if the records book a slot or a pallet twice, and the scan can't say which is right?** None
-  of those bookings is kept, and their slots are blocked until they're scanned. Keeping one would be
-  a guess.
-- **May a pallet that's safe be moved to make room for one that isn't?** Only if it's in the wrong
-  slot itself, and the other would otherwise be left on the floor, however the rest of the pallets
-  that move were arranged. Another choice of safe pallets might still have taken fewer moves.
-- **Which matters more, fewer moves or pallets in their recorded and nearest slots?** The slots do.
-  So two swapped pallets that can't stay are swapped back in three moves, though two would do if
-  other slots were free. The other way would save drivers moves, and give the office more to post.
-- **What does a slot's limit of 0 mean?** That it holds nothing, so any measured pallet in it is taken
-  out, even from its recorded slot. A pallet's measure of 0 means unknown. If the slots file uses 0
-  that way too, such a slot should instead be left as it is and never filled.
-- **May a double booking be settled on an unscanned slot that's too small for the pallet?** It is, if
-  the scan rules out the pallet's other bookings, and someone is asked to scan it. It's an old
-  booking, but the office reads it as a correction to that slot. It could be dropped and blocked.
-- **Can an export be cut short?** It's taken to be whole. A last row that's cut from 900 kg to 9 reads
-  as a light pallet. Refusing a file with no final line break would catch that, but would also refuse
-  some good files.
-- **Does the scan cover the racks as they are now?** It's taken to. The files have no times, so a
-  pallet that was properly moved between the scan and the export shows as misplaced.
+- **Is a scan's row refused for a bad time if it has no pallet?** It is, with `--movements`, as it is
+  for an unlisted slot. Such a row isn't a reading, so its time may be blank.
 
 ## Rules that must always hold
+With `--movements`, rules 1 to 7 hold of the readings that remain once some are set aside.
+
 1. A pallet is rebooked or sent only to a slot that can safely hold it.
 2. A slot that wasn't scanned is never treated as empty.
 3. After the corrections, no pallet has two locations and no slot has two pallets.
@@ -37,8 +14,25 @@ SPEC.md is a brief, so these were decided here. The owner may want otherwise.
 5. No pallet is left standing in a slot that it's known to be too tall or too heavy for.
 6. After the moves and the corrections, no record disagrees with what's known to be in the racks.
 7. A pallet that's safe in its recorded slot is left alone, and so is its record.
+8. No move or correction takes an overtaken reading as true. A driver is only sent to or from a slot
+   that has a current reading.
+9. If the records began right, every pallet stands safely, every reading was true when taken, and
+   every movement was made as logged, then there's nothing to do, however they interleave in
+   different seconds.
+10. No label that's read, from any file, holds a character that's unsafe to print.
 
 ## Other rules
+- "Safely hold" covers only the slot's own height and weight limits, and a pallet that's exactly at a
+  limit fits. So the height limit has to allow for lifting clearance already. The total load on a
+  beam or a bay isn't checked.
+- A pallet that isn't where it's recorded, and wasn't seen anywhere else, stays in the records with no
+  location, and someone is asked to look for it. It's never written off.
+- If the records book a slot or a pallet twice, and the scan can't say which is right, none of those
+  bookings is kept, and their slots are blocked until they're scanned.
+- A safe pallet is only moved to make room if it's in the wrong slot itself, and another would
+  otherwise be left on the floor, however the rest of the pallets that move were arranged.
+- Recorded and nearest slots matter more than fewer moves. So two swapped pallets that can't stay are
+  swapped back in three moves, though two would do if other slots were free.
 - A pallet that has to move goes to its recorded slot if that's free and can hold it, and otherwise to
   the nearest that can: by aisle, then bay, then level, and then on its own side. It gives up either
   to a pallet that has no other free slot when its turn comes.
@@ -55,7 +49,7 @@ SPEC.md is a brief, so these were decided here. The owner may want otherwise.
 - A slot that has neither a booking nor a reading is left alone: it isn't used, blocked or listed.
 - A booking that would overload its slot is raised as a check if the slot wasn't scanned.
 - If the scan rules out all but one of a pallet's bookings, that one is kept, even if its slot wasn't
-  scanned. It's printed as a correction, but it isn't a new booking.
+  scanned and is too small for it. It's printed as a correction, but it isn't a new booking.
 - A pallet that had no location and wasn't seen isn't reported.
 - If a pallet's rows in the records give different measures, the largest of each is used.
 - A run is two or more neighbors on one beam, all one bay out the same way. An empty or unscanned
@@ -66,3 +60,19 @@ SPEC.md is a brief, so these were decided here. The owner may want otherwise.
 - A bad row stops the run, with its file and line. That includes a slot that isn't in the slots file,
   so a dock or a staging area has to be exported as no location.
 - Heights are whole millimeters, and weights have at most three decimal places.
+
+With `--movements`:
+- The records already include the movements. A movement never shows what a slot holds.
+- A reading is overtaken by the first movement, at its time or later, that names its slot or its
+  pallet. Movements with equal times go by file order. Other readings are current.
+- An overtaken reading is set aside, unless it disagrees with a current reading taken no later than
+  that movement. Then it's kept, so the doubt stays.
+- A slot whose readings were all set aside counts as unscanned, in every rule and message. The
+  summary counts these slots, but they alone aren't work to do.
+- Such a slot is judged by its latest reading, or the last in the file on a tie. The movement that
+  overtook it fits if it takes that pallet from that slot (even to put it back) or, for `EMPTY`,
+  brings a pallet into it from elsewhere. If it doesn't fit, the slot is to be rescanned, in place of
+  any "it loses a booking" check, and is blocked if it ends with no booking.
+- A missing or bad time, an unlisted slot, or a movement whose pallet is blank or `EMPTY` is a bad
+  row. What can't be seen around a time is dropped, as it is around a label. A time has no zone,
+  fraction or leap second, and its `T` is a capital.

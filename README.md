@@ -55,9 +55,12 @@ but no two may have the same name.
 
 | File | Columns | |
 |-|-|-|
-| SLOTS | `slot,aisle,side,bay,level,max_height_mm,max_weight_kg` | `side` is L or R. `bay` counts pallet positions along the aisle by ones, and equal numbers face each other. List the aisles in the order that they stand. |
+| SLOTS | `slot,aisle,side,bay,level,max_height_mm,max_weight_kg` | `side` is L or R. `bay` counts pallet positions along the aisle by ones, and equal numbers face each other. List the aisles in the order that they stand. A limit of 0 holds nothing. |
 | RECORDS | `pallet,slot,height_mm,weight_kg` | A blank slot is no location. A blank or 0 measure is unknown. |
 | SCAN | `slot,pallet` | Write `EMPTY` for an empty slot. A slot that's left out, or has a blank pallet, wasn't scanned. |
+
+An export that's cut short can't be detected: a last row that's cut from 900 kg to 9 reads as a light
+pallet.
 
 ## How sure it is
 The proofs start from the files' contents once they've been read, and stop at the plan, before it's
