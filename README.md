@@ -63,8 +63,10 @@ An export that's cut short can't be detected: a last row that's cut from 900 kg 
 pallet.
 
 ## How sure it is
-The proofs start from the files' contents once they've been read, and stop at the plan, before it's
-printed. They take the scan to be true and current.
+**Proved,** of reading the files: no label that's read holds a character that's unsafe to print.
+
+The other proofs start from the files' contents once they've been read, and stop at the plan, before
+it's printed. They take the scan to be true and current.
 
 **Proved,** of the whole plan (`make` in src/plan.stet):
 - The racks that the plan works from are exactly the scan after the plan's moves. Every reading that

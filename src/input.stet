@@ -16,9 +16,12 @@ fn visible_part(text: Str) -> Str {
   unicode.trim_where(text, char => char.is_space() or unicode.is_default_ignorable(char))
 }
 
+spec fn is_printable(label: Str) -> Bool { label.chars.all(char => not char.is_unsafe_to_print()) }
+
 // The visible part of a cell. It's printed as it is, so it can't hold anything that a terminal
 // would act on.
 type Cell { text: Text }
+  claim is_printable(@text)
 
 Cell is Shown {
   fn text(self) -> Text { @text }
@@ -93,6 +96,10 @@ fn listed_slot(label: Str, slots: Map<SlotId, Slot>) -> SlotId {
 }
 
 pub fn read_slots(text: Str) -> Map<SlotId, Slot> {
+  claim if succeeds {
+    every slot, _ in result { is_printable(Str(slot)) }
+  }
+
   var slots = Map<SlotId, Slot>(), aisles = Map<Text, Size>(), names = Map<Place, SlotId>()
   each_row<SlotRow>(text, row => {
     slot = SlotId(row.slot.text)
@@ -124,6 +131,12 @@ fn add_measures(edit load: Load, row: RecordRow) {
 }
 
 pub fn read_records(text: Str, slots: Map<SlotId, Slot>) -> Map<PalletId, Record> {
+  claim if succeeds {
+    every pallet, record in result {
+      is_printable(Str(pallet)) and every slot in record.booked { is_printable(Str(slot)) }
+    }
+  }
+
   var records = Map<PalletId, Record>()
   each_row<RecordRow>(text, row => {
     if row.pallet.text.equals_no_case_ascii(empty_word) {
@@ -143,8 +156,17 @@ pub fn read_records(text: Str, slots: Map<SlotId, Slot>) -> Map<PalletId, Record
   records
 }
 
+spec fn is_printable_reading(reading: Reading) -> Bool {
+  is_printable(Str(reading.0))
+    and if reading.1 is :pallet(pallet) { is_printable(Str(pallet)) } else { true }
+}
+
 // A row with no pallet is a line of the count sheet that nobody filled in, so it's not a reading.
 pub fn read_scan(text: Str, slots: Map<SlotId, Slot>) -> List<Reading> {
+  claim if succeeds {
+    every reading in result { is_printable_reading(reading) }
+  }
+
   var scan = List<Reading>()
   each_row<ScanRow>(text, row => {
     slot = listed_slot(row.slot.text, slots)

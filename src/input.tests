@@ -72,6 +72,16 @@ test "a record that can't be trusted is refused" {
     == "line 2: weight_kg must be a number with at most 3 decimal places"
 }
 
+test "a label is refused if it has a character that's unsafe to print" {
+  label = "A{each("\u{1b}", "\t", "\u{7f}", "\u{9b}", "\u{2028}", "\u{202e}")}1"
+  expect slots_error("{label},A,L,1,0,9,9\n") == "line 2: slot can't have control characters"
+  expect slots_error("S1,{label},L,1,0,9,9\n") == "line 2: aisle can't have control characters"
+  expect records_error("P1,{label},1,1\n") == "line 2: slot can't have control characters"
+  expect read_scan("slot,pallet\nS1,{label}\n", two_slots()) fails BadInput {
+    message: "line 2: pallet can't have control characters",
+  }
+}
+
 test "a blank or zero measure is unknown, and a blank slot is no location" {
   expect records(each("P1,,,\n", "P1, ,0,0.0\n")).get("P1")
     == Record { load: Load { height: none, weight: none }, booked: [] }
