@@ -1,6 +1,8 @@
 // Reads the CSV files. A file with any row that can't be trusted is refused as a whole.
 import csv
+import time { Date, TimeOfDay }
 import unicode
+import ./movements { Movement, TimedReading }
 import ./racks { Content, Reading }
 import ./warehouse {
   Kilograms, Limits, Load, Millimeters, PalletId, Place, Record, Side, Slot, SlotId,
@@ -10,6 +12,8 @@ pub data BadInput { message: Text }
 
 // What a scan has in place of a pallet's label when the slot is empty.
 const empty_word = "EMPTY"
+
+const example_time = "2027-01-06 09:30:00"
 
 // Spreadsheets and scanners leave no-break spaces and invisible marks around what they write.
 fn visible_part(text: Str) -> Str {
@@ -50,10 +54,14 @@ data SlotRow {
 
 data RecordRow { pallet: Label, slot: Cell, height_mm: Millimeters?, weight_kg: Kilograms? }
 data ScanRow { slot: Label, pallet: Cell }
+data TimedScanRow { slot: Label, pallet: Cell, time: Cell }
+data MovementRow { time: Cell, pallet: Label, from: Cell, to: Cell }
 
 SlotRow is csv.Csv
 RecordRow is csv.Csv
 ScanRow is csv.Csv
+TimedScanRow is csv.Csv
+MovementRow is csv.Csv
 
 // Passes each row to `handle`, and adds the row's line number to any failure.
 fn each_row<Row: csv.Csv + Owned>(text: Str, handle: fn(Row) fails BadInput) {
@@ -93,6 +101,14 @@ fn listed_slot(label: Str, slots: Map<SlotId, Slot>) -> SlotId {
   }
 
   slot
+}
+
+fn parse_pallet(label: Str) -> PalletId {
+  if label.equals_no_case_ascii(empty_word) {
+    fail BadInput { message: "a pallet can't be called {empty_word}, which marks an empty slot" }
+  }
+
+  PalletId(label)
 }
 
 pub fn read_slots(text: Str) -> Map<SlotId, Slot> {
@@ -139,12 +155,8 @@ pub fn read_records(text: Str, slots: Map<SlotId, Slot>) -> Map<PalletId, Record
 
   var records = Map<PalletId, Record>()
   each_row<RecordRow>(text, row => {
-    if row.pallet.text.equals_no_case_ascii(empty_word) {
-      fail BadInput { message: "a pallet can't be called {empty_word}, which marks an empty slot" }
-    }
-
     blank = Record { load: Load { height: none, weight: none }, booked: [] }
-    edit record = records.get_or_insert(PalletId(row.pallet.text), blank)
+    edit record = records.get_or_insert(parse_pallet(row.pallet.text), blank)
     add_measures(edit record.load, row)
     if not row.slot.text.is_empty() { record.booked.push(listed_slot(row.slot.text, slots)) }
   })
@@ -178,4 +190,63 @@ pub fn read_scan(text: Str, slots: Map<SlotId, Slot>) -> List<Reading> {
 
 fn parse_content(label: Str) -> Content {
   if label.equals_no_case_ascii(empty_word) { :empty } else { :pallet(PalletId(label)) }
+}
+
+// Reads the scan as `read_scan` does, but each reading needs a time. Other rows may leave it blank.
+pub fn read_timed_scan(text: Str, slots: Map<SlotId, Slot>) -> List<TimedReading> {
+  claim if succeeds {
+    every reading in result { is_printable_reading((reading.slot, reading.content)) }
+  }
+
+  var scan = List<TimedReading>()
+  each_row<TimedScanRow>(text, row => {
+    slot = listed_slot(row.slot.text, slots)
+    if not row.pallet.text.is_empty() {
+      content = parse_content(row.pallet.text)
+      scan.push(TimedReading { time: parse_time(row.time.text), slot, content })
+    } else if not row.time.text.is_empty() {
+      _ = parse_time(row.time.text)
+    }
+  })
+
+  scan
+}
+
+// Returns the movements in the order of the file.
+pub fn read_movements(text: Str, slots: Map<SlotId, Slot>) -> List<Movement> {
+  claim if succeeds {
+    every movement in result {
+      is_printable(Str(movement.pallet))
+        and (if movement.from is some(slot) { is_printable(Str(slot)) })
+        and (if movement.to is some(slot) { is_printable(Str(slot)) })
+    }
+  }
+
+  var log = List<Movement>()
+  each_row<MovementRow>(text, row => {
+    log.push(Movement {
+      time: parse_time(row.time.text),
+      pallet: parse_pallet(row.pallet.text),
+      from: slot_or_outside(row.from.text, slots),
+      to: slot_or_outside(row.to.text, slots),
+    })
+  })
+
+  log
+}
+
+fn slot_or_outside(label: Str, slots: Map<SlotId, Slot>) -> SlotId? {
+  if label.is_empty() { none } else { listed_slot(label, slots) }
+}
+
+// All times are on one clock, so it does no harm to take that for UTC.
+fn parse_time(text: Str) -> Moment {
+  if text.size == example_time.size
+      and Date.parse(text.bytes[..10]) is some(date)
+      and text.bytes[10] is ' ' | 'T'
+      and TimeOfDay.parse(text.bytes[11..]) is some(time_of_day) {
+    return date.at(time_of_day)
+  }
+
+  fail BadInput { message: "time must be a real date and time, written like {example_time}" }
 }

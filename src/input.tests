@@ -245,3 +245,97 @@ test "files that look the same are read the same, whatever can't be seen around 
     == read_records(records_file, slots)
   expect read_scan(padded(scan_file, padding, edit rng), slots) == read_scan(scan_file, slots)
 }
+
+const half_past_nine = Moment.from_seconds(1_799_227_800)
+const bad_time = "line 2: time must be a real date and time, written like 2027-01-06 09:30:00"
+
+fn log(rows: Str) -> List<Movement> { read_movements("time,pallet,from,to\n" + rows, two_slots()) }
+
+fn log_error(rows: Str) -> Text {
+  _ = log(rows) catch e { return e.message }
+  "accepted"
+}
+
+fn timed_scan(rows: Str) -> List<TimedReading> {
+  read_timed_scan("slot,pallet,time\n" + rows, two_slots())
+}
+
+fn timed_scan_error(rows: Str) -> Text {
+  _ = timed_scan(rows) catch e { return e.message }
+  "accepted"
+}
+
+test "a movement's ends may be outside the racks, or the same" {
+  (from, to) = (each("", "S1"), each("", "S1", "S2"))
+  expect log("2027-01-06 09:30:00,P1,{from},{to}\n") == [
+    Movement {
+      time: half_past_nine,
+      pallet: "P1",
+      from: if from == "" { none } else { SlotId(from) },
+      to: if to == "" { none } else { SlotId(to) },
+    },
+  ]
+}
+
+test "the log is read like the other files" {
+  text = "\u{feff}To,Driver, FROM ,pallet,Time\r\n,,,,\r\n"
+    + "\u{a0},Al, S1 ,P1\u{200b},\u{200e}2027-01-06T09:30:00 \r\n"
+  expect read_movements(text, two_slots()) == log("2027-01-06 09:30:00,P1,S1,\n")
+}
+
+test "a movement that can't be trusted is refused" {
+  for (cells, message) in [
+    ("P1,S9,S1", "slot S9 isn't in the slots file"),
+    ("P1,S1,S9", "slot S9 isn't in the slots file"),
+    ("\u{a0},S1,S2", "pallet can't be blank"),
+    ("Empty,S1,S2", "a pallet can't be called EMPTY, which marks an empty slot"),
+    ("P\u{1b}1,S1,S2", "pallet can't have control characters"),
+    ("P1,S\u{202e}1,S2", "from can't have control characters"),
+    ("P1,S1,S\u{9b}2", "to can't have control characters"),
+  ] {
+    expect log_error("2027-01-06 09:30:00,{cells}\n") == "line 2: {message}"
+  }
+}
+
+test "a time has to be real, and written in just one way" {
+  for written in [
+    "morning",
+    "2027-01-06",
+    "2027-01-06 09:30",
+    "2027-01-06 9:30:00",
+    "2027-1-6 09:30:00.0",
+    "2027-01-06t09:30:00",
+    "2027-01-06  9:30:00",
+    "2027-01-06T09:30:00Z",
+    "2027-01-06 09:30:00.0",
+    "2027-01-06 09:30.00",
+    "2027/01/06 09:30:00",
+    "+027-01-06 09:30:00",
+    "2027-01-06 +9:30:00",
+    "2027-01-0é09:30:00",
+    "2027-02-29 09:30:00",
+    "2100-02-29 09:30:00",
+    "2027-13-01 09:30:00",
+    "2027-01-00 09:30:00",
+    "2027-01-06 24:00:00",
+    "2027-01-06 09:60:00",
+    "2027-06-30 23:59:60",
+  ] {
+    expect log_error("{written},P1,S1,S2\n") == bad_time
+    expect timed_scan_error("S1,P1,{written}\n") == bad_time
+    expect timed_scan_error("S1,,{written}\n") == bad_time
+  }
+
+  expect log_error("2028-02-29 00:00:00,P1,,\n9999-12-31T23:59:59,P1,,\n") == "accepted"
+}
+
+test "each reading and movement needs a time, but a row that nobody filled in doesn't" {
+  expect timed_scan("S1,,\nS1,,2027-01-06 09:00:00\nS2,empty,2027-01-06 09:30:00\n")
+    == [TimedReading { time: half_past_nine, slot: "S2", content: :empty }]
+  expect timed_scan_error("S1,{each("P1", "EMPTY")},\n") == bad_time
+  expect log_error(",P1,S1,S2\n") == bad_time
+  expect timed_scan_error("S9,,\n") == "line 2: slot S9 isn't in the slots file"
+  expect read_timed_scan("slot,pallet\n", two_slots()) fails BadInput {
+    message: "there's no time column",
+  }
+}
