@@ -1,4 +1,5 @@
 // Builds warehouses for tests from a few words.
+import ./movements { Movement, TimedReading }
 import ./racks { Move, Racks, Reading, Spot }
 import ./warehouse { Limits, Load, PalletId, Place, Record, Slot, SlotId, Warehouse }
 
@@ -65,6 +66,32 @@ pub fn scan(readings: Str) -> List<Reading> {
 }
 
 pub fn racks(readings: Str) -> Racks { Racks.from_scan(scan(readings)) }
+
+// Reads a scan such as "AL10=a@5 AL20@7", whose times are in seconds.
+pub fn timed_scan(readings: Str) -> List<TimedReading> {
+  readings.words().map(word => {
+    (slot, content) = scan(word.cut('@').0)[0]
+    TimedReading { time: time_in(word), slot, content }
+  })
+}
+
+// Reads movements such as "a:AL10>AL20@5 b:>AL10@7", where b comes from outside the racks.
+pub fn log(rows: Str) -> List<Movement> {
+  rows.words().map(word => {
+    [pallet, from, to, _] =
+      word.split_in(ascii_set(":>@")).list() else panic("a movement is PALLET:FROM>TO@TIME")
+    Movement {
+      time: time_in(word),
+      pallet: PalletId(pallet),
+      from: if from == "" { none } else { SlotId(from) },
+      to: if to == "" { none } else { SlotId(to) },
+    }
+  })
+}
+
+fn time_in(word: Str) -> Moment {
+  Moment.from_seconds(word.cut('@').1?.to_int() else panic("it has to end in @SECONDS"))
+}
 
 // Writes moves as in "a:AL10>floor b:AL20>AL10".
 pub fn moves_text(moves: [Move]) -> Text {
