@@ -1,13 +1,15 @@
 // A slot with no booking looks empty on a driver's screen. This finds those that mustn't.
 import ./corrections { Corrections, ends_booked, was_booked }
 import ./racks { Racks, Reading, was_scanned }
+import ./sifting { OvertakenSlots }
 import ./warehouse { PalletId, SlotId, Warehouse }
 
-// Returns the slots that will have no booking, though the old records or the scan suggest that
-// something is there.
+// Returns the slots that will have no booking, though the old records, the scan or a movement that
+// doesn't fit it suggest that something is there.
 pub fn slots_to_block(
   warehouse: Warehouse,
   scan: [Reading],
+  suspects: OvertakenSlots,
   racks: Racks,
   corrections: Corrections,
 ) -> List<SlotId> {
@@ -17,6 +19,7 @@ pub fn slots_to_block(
       == (warehouse.slots.has(slot)
         and not racks.is_empty_at(slot)
         and (was_scanned(scan, slot)
+          or suspects.has(slot)
           or any pallet: PalletId { was_booked(warehouse, pallet, slot) })
         and not any pallet: PalletId { ends_booked(warehouse, corrections, pallet, slot) })
   }
@@ -25,7 +28,9 @@ pub fn slots_to_block(
   before = booked_slots(warehouse, Corrections())
   after = booked_slots(warehouse, corrections)
   warehouse.slots.keys().filter(slot => {
-    not racks.is_empty_at(slot) and (scanned.has(slot) or before.has(slot)) and not after.has(slot)
+    not racks.is_empty_at(slot)
+      and (scanned.has(slot) or suspects.has(slot) or before.has(slot))
+      and not after.has(slot)
   })
 }
 

@@ -1,11 +1,13 @@
 // Lists what the files can't settle, so that someone can go and look.
 import ./corrections { Corrections }
 import ./racks { Content, Racks, Reading }
+import ./sifting { Overtaken, OvertakenSlots }
 import ./warehouse { PalletId, SlotId, Warehouse }
 
 pub type Check =
   | conflicting(SlotId, List<Content>)  // It was read in different ways.
   | read_twice(SlotId, PalletId)        // Its pallet was read in another slot too.
+  | suspect(SlotId, Overtaken)          // The movement that overtook its reading doesn't fit that.
   | unscanned(SlotId)                   // It loses a booking, but wasn't scanned.
   | maybe_overloaded(SlotId, PalletId)  // It's unchecked, and its booked pallet is too much for it.
   | unrecorded(SlotId, PalletId)
@@ -17,6 +19,7 @@ pub type Check =
 pub fn find(
   warehouse: Warehouse,
   scan: [Reading],
+  suspects: OvertakenSlots,
   racks: Racks,
   corrections: Corrections,
 ) -> List<Check> {
@@ -57,6 +60,8 @@ pub fn find(
 
     if readings.get(slot) is some(contents) {
       checks.push(doubt(slot, contents.keys()))
+    } else if suspects.get(slot) is some(overtaken) {
+      checks.push(:suspect(slot, overtaken))
     } else if released.has(slot) {
       checks.push(:unscanned(slot))
     }

@@ -1,3 +1,4 @@
+import ./counts { random_count }
 import ./plan { Plan }
 import ./sketch
 import ./worlds { Kind, World, random_world }
@@ -88,7 +89,7 @@ test "the checks are the model's, in the order of the files" (seed: u64) {
 
 fn slot_to_visit(check: Check) -> SlotId? {
   match check {
-    :conflicting(slot, _) | :read_twice(slot, _) | :unscanned(slot) => slot
+    :conflicting(slot, _) | :read_twice(slot, _) | :suspect(slot, _) | :unscanned(slot) => slot
     :maybe_overloaded(slot, _) | :unrecorded(slot, _) | :unmeasured(slot, _) => slot
     :unmeasured_on_floor(_) | :missing(_) => none
   }
@@ -105,4 +106,20 @@ test "no slot is blocked, and no pallet drops out of the records, without someon
     if correction.to is not none or floor.has(pallet) { continue }
     expect made.checks.any(check => check is :missing(one) | :unmeasured(_, one) and one == pallet)
   }
+}
+
+test "a suspect slot's check comes in its turn, and replaces only the one for a lost booking" (
+  seed: u64,
+) {
+  count = random_count(each(Kind.all), seed)
+  usual = count.world().plan().checks
+  of_slots = count.warehouse.slots.keys().flat_map(slot => {
+    own = usual.filter(check => slot_to_visit(check) == slot)
+    if not count.is_suspect(slot) { return own }
+    (reading, movement) = count.judged_by(slot) else panic("a suspect slot was overtaken")
+    [Check.suspect(slot, Overtaken { reading, movement })]
+      + own.filter(check => check != :unscanned(slot))
+  })
+
+  expect count.plan().checks == of_slots + usual.filter(check => slot_to_visit(check) is none)
 }

@@ -2,6 +2,7 @@
 // uses none of the program's own rules, so that tests can judge the program by it.
 import random
 import ./movements { Movement, TimedReading }
+import ./plan { Plan }
 import ./warehouse { PalletId, SlotId, Warehouse }
 import ./worlds { Kind, World, random_world }
 
@@ -43,6 +44,8 @@ pub fn random_count(kind: Kind, seed: u64) -> Count {
 
 fn any_time(edit rng: random.Rng) -> Moment { Moment.from_seconds(rng.below(5)) }
 
+pub fn Count.plan(self) -> Plan { plan.make_with_movements(@warehouse, @scan, @log) }
+
 pub fn Count.overtaker(self, reading: TimedReading) -> Movement? {
   for movement in @log.sorted_by(movement => movement.time) {
     names_it =
@@ -75,4 +78,24 @@ pub fn Count.judged_by(self, slot: SlotId) -> (TimedReading, Movement)? {
   if readings.any(reading => @remains(reading)) { return none }
   latest = try readings.last()
   (latest, try @overtaker(latest))
+}
+
+pub fn Count.is_suspect(self, slot: SlotId) -> Bool {
+  (reading, movement) = @judged_by(slot) else return false
+  if movement.from == slot { return reading.content != :pallet(movement.pallet) }
+  movement.to != slot or reading.content != :empty
+}
+
+test "the random counts have kept readings, movements that fit and don't, and moves" {
+  counts = List.filled_by(20, seed => random_count(:scattered, u64(seed)))
+  expect counts.any(count => count.scan.any(reading => {
+    count.overtaker(reading) is not none and count.remains(reading)
+  }))
+
+  is_suspect = each(true, false)
+  expect counts.any(count => count.warehouse.slots.any((slot, _) => {
+    count.judged_by(slot) is not none and count.is_suspect(slot) == is_suspect
+  }))
+
+  expect counts.any(count => not count.plan().moves.is_empty())
 }

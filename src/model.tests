@@ -1,6 +1,7 @@
 // Tries whole plans on random warehouses, against a plain model of the rules in NOTES.md. The model
 // uses none of the program's own rules.
 import random
+import ./counts { random_count }
 import ./plan { Plan }
 import ./racks { Content }
 import ./warehouse { Load, PalletId, Record, SlotId }
@@ -273,4 +274,22 @@ test "if any one of the safe pallets that are moved stayed put, another would lo
     slots = slots_with(world.known(), :empty) + others.map(other => other.1)
     expect world.most_placed(placed, slots) < placed.size
   }
+}
+
+test "with movements, the plan is that of the readings that remain, with suspect slots blocked" (
+  seed: u64,
+) {
+  count = random_count(each(Kind.all), seed)
+  world = count.world()
+  (made, usual) = (count.plan(), world.plan())
+  expect made.moves == usual.moves and made.corrections == usual.corrections
+  expect made.mismatches == usual.mismatches and made.racks.contents == world.after_moves(made).0
+
+  slots = count.warehouse.slots.keys()
+  booked = count.warehouse.records.keys().flat_map(pallet => world.booked_after(made, pallet))
+  expect made.blocks == slots.filter(slot => {
+    usual.blocks.has(slot) or (count.is_suspect(slot) and not booked.has(slot))
+  })
+
+  expect made.overtaken_count == slots.count(slot => count.judged_by(slot) is not none)
 }

@@ -5,12 +5,14 @@ import ./checks { Check }
 import ./corrections { Corrections, ends_booked, was_booked }
 import ./destinations
 import ./mismatches { Mismatch }
+import ./movements { History, Movement, TimedReading }
 import ./moves
 import ./racks { Content, Move, Racks, Reading, shows, was_scanned }
 import ./replay { agrees, holds_after, is_on_floor_after, is_possible }
+import ./sifting { OvertakenSlots }
 import ./warehouse { PalletId, SlotId, Warehouse }
 
-// `racks` is how they'll be after the moves.
+// `racks` is how they'll be after the moves. `overtaken_count` is none if there was no log.
 pub data Plan {
   mismatches: List<Mismatch>,
   moves: List<Move>,
@@ -18,9 +20,22 @@ pub data Plan {
   corrections: Corrections,
   blocks: List<SlotId>,
   checks: List<Check>,
+  overtaken_count: Size? = none,
 }
 
-pub fn make(warehouse: Warehouse, scan: [Reading]) -> Plan {
+// Plans from a count during which pallets kept moving. The records already include the movements.
+pub fn make_with_movements(
+  warehouse: Warehouse,
+  scan: [TimedReading],
+  take log: List<Movement>,
+) -> Plan {
+  sifted = sifting.sift(scan, History.new(log))
+  suspects = sifted.overtaken.filter((_, overtaken) => not overtaken.fits())
+  Plan { ..make(warehouse, sifted.remaining, suspects), overtaken_count: sifted.overtaken.size }
+}
+
+// `suspects` are the slots that have no reading left in `scan`, and whose movement doesn't fit.
+pub fn make(warehouse: Warehouse, scan: [Reading], suspects: OvertakenSlots = Map()) -> Plan {
   // The plan's racks are the scan after the plan's moves.
   claim agrees(result.racks, scan, result.moves)
 
@@ -112,11 +127,13 @@ pub fn make(warehouse: Warehouse, scan: [Reading]) -> Plan {
     }
   }
 
-  // A slot is blocked just if it was booked or read, isn't known to be empty, and has no booking.
+  // A slot is blocked just if it was booked or read or is suspect, isn't known to be empty, and has
+  // no booking.
   claim every slot, _ in warehouse.slots {
     result.blocks.has(slot)
       == (not holds_after(scan, result.moves, slot, :empty)
         and (was_scanned(scan, slot)
+          or suspects.has(slot)
           or any pallet: PalletId { was_booked(warehouse, pallet, slot) })
         and not any pallet: PalletId { ends_booked(warehouse, result.corrections, pallet, slot) })
   }
@@ -147,8 +164,8 @@ pub fn make(warehouse: Warehouse, scan: [Reading]) -> Plan {
     moves: proposed,
     racks,
     corrections: changes,
-    blocks: blocks.slots_to_block(warehouse, scan, racks, changes),
-    checks: checks.find(warehouse, scan, racks, changes),
+    blocks: blocks.slots_to_block(warehouse, scan, suspects, racks, changes),
+    checks: checks.find(warehouse, scan, suspects, racks, changes),
   }
 }
 

@@ -1,9 +1,11 @@
 // Puts the findings into words.
+import time
 import unicode
 import ./checks { Check }
 import ./mismatches { Mismatch }
 import ./plan { Plan }
 import ./racks { Content, Move, Spot }
+import ./sifting { Overtaken }
 import ./warehouse { Kilograms, PalletId, SlotId, Warehouse }
 
 pub fn for_everyone(warehouse: Warehouse, plan: Plan) -> Text {
@@ -191,6 +193,11 @@ fn check_row(check: Check, warehouse: Warehouse) -> List<Text> {
       ["Rescan {slot}", "it was read as {readings}"]
     }
     :read_twice(slot, pallet) => ["Rescan {slot}", "{pallet} was read here and in another slot"]
+    :suspect(slot, Overtaken { reading, movement }) => {
+      moved =
+        "{movement.pallet} moved at {time.date(movement.time)} {time.time_of_day(movement.time)}"
+      ["Rescan {slot}", "it was read as {content_name(reading.content)} before {moved}"]
+    }
     :unscanned(slot) => ["Scan {slot}", "it loses a booking, but wasn't scanned"]
     :maybe_overloaded(slot, pallet) => [
       "Scan {slot}",

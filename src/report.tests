@@ -156,3 +156,14 @@ test "in any section, a very long cell costs only its own length" (seed: u64) {
   row[rng.below(row.size)].add("x".repeat(extra))
   expect section("TITLE", rows).size <= before + extra
 }
+
+test "a suspect slot's check names the reading and the movement, and comes before an overload's" {
+  warehouse = sketch.warehouse("AL10=a AL11=heavy")
+  scan = sketch.timed_scan("AL10=b@1 AL11@1 AL20=a@99")
+  made = plan.make_with_movements(warehouse, scan, sketch.log("a:>AL10@2 c:AL11>@3661"))
+  expect rows_under("CHECK", for_office(warehouse, made)) == [
+    "Rescan AL10 it was read as b before a moved at 1970-01-01 00:00:02",
+    "Rescan AL11 it was read as empty before c moved at 1970-01-01 01:01:01",
+    "Scan AL11 heavy is booked here, and is too heavy (900 kg, limit 500 kg)",
+  ]
+}
