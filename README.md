@@ -49,6 +49,35 @@ and `book`, to be posted in order once the moves are done.
 The exit code is 0 if there's nothing to do, 1 if there is, 2 for bad input and 3 if output was lost.
 It's 141 if the output's reader went away, as with `| head`.
 
+## Counting while the drivers work
+A count takes hours. Give the command the stock system's log of movements, and a scan with times, so
+that pallets that were properly moved meanwhile don't show as misplaced. The records have to include
+those movements already.
+
+    tmp/pallets example/slots.csv example/records.csv example/timed-scan.csv \
+      --movements example/movements.csv
+
+prints
+
+    The scan shows what is in 1 of 16 slots.
+    Movements overtook the scan of 3 slots.
+    To do: 0 moves, 0 corrections, 1 slot to block, 1 check.
+
+    OFFICE: block these slots until they have been checked
+      A-R-2-2  isn't known to be empty
+
+    CHECK: go and look
+      Rescan A-R-2-2  it was read as P999 before P700 moved at 2027-01-06 09:40:00
+
+A reading is *overtaken* if a movement at its time or later names its slot or its pallet, and is
+otherwise *current*. An overtaken reading is set aside, unless a current one had already put it in
+doubt, and a slot with no reading left counts as unscanned. Here P502 was moved after both of its
+slots were read, which needs nothing done. But P700 was shipped from a slot where P999 had been read,
+so the wrong pallet may have gone. NOTES.md has the exact rules.
+
+Unlogged movements and clock changes can't be allowed for. The scanners and the stock system have to
+be on one clock, which mustn't be changed during the count, as for summer time.
+
 ## The files
 They are comma-separated UTF-8 with a header row. Columns may be in any order, and others are ignored,
 but no two may have the same name.
@@ -57,7 +86,10 @@ but no two may have the same name.
 |-|-|-|
 | SLOTS | `slot,aisle,side,bay,level,max_height_mm,max_weight_kg` | `side` is L or R. `bay` counts pallet positions along the aisle by ones, and equal numbers face each other. List the aisles in the order that they stand. A limit of 0 holds nothing. |
 | RECORDS | `pallet,slot,height_mm,weight_kg` | A blank slot is no location. A blank or 0 measure is unknown. |
-| SCAN | `slot,pallet` | Write `EMPTY` for an empty slot. A slot that's left out, or has a blank pallet, wasn't scanned. |
+| SCAN | `slot,pallet` | Write `EMPTY` for an empty slot. A slot that's left out, or has a blank pallet, wasn't scanned. With `--movements`, each reading needs a `time` too. |
+| `--movements` | `time,pallet,from,to` | A blank `from` or `to` is outside the racks. Rows may be in any order, and equal times go by the file's. The pallet needn't be in the records. |
+
+Times are written exactly like `2027-01-06 09:30:00`, or with `T` for the space.
 
 An export that's cut short can't be detected: a last row that's cut from 900 kg to 9 reads as a light
 pallet.

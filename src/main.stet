@@ -1,6 +1,6 @@
-// pallets SLOTS RECORDS SCAN [--show all|drivers|office|csv]
+// pallets SLOTS RECORDS SCAN [--movements FILE] [--show all|drivers|office|csv]
 //
-// Reads the three files and prints a report. It changes no file.
+// Reads the files and prints a report. It changes no file.
 import cli
 import io
 import system
@@ -12,16 +12,21 @@ import ./warehouse { Warehouse }
 
 // Compares a scan of the racks with the recorded pallet locations, and says what to move or rebook.
 data Options {
-  slots: cli.File,    // CSV: slot,aisle,side,bay,level,max_height_mm,max_weight_kg
-  records: cli.File,  // CSV: pallet,slot,height_mm,weight_kg
-  scan: cli.File,     // CSV: slot,pallet, with the word EMPTY for an empty slot
-  show: View = :all,  // what to print, where csv is the office's work for a stock system
+  slots: cli.File,       // CSV: slot,aisle,side,bay,level,max_height_mm,max_weight_kg
+  records: cli.File,     // CSV: pallet,slot,height_mm,weight_kg
+  scan: cli.File,        // CSV: slot,pallet, with the word EMPTY for an empty slot
+  movements: cli.File?,  // CSV: time,pallet,from,to. SCAN then needs a time column
+  show: View = :all,     // what to print, where csv is the office's work for a stock system
 }
 
 type View = all | drivers | office | csv
 
 Options is cli.Cli {
-  slots as "SLOTS", records as "RECORDS", scan as "SCAN", show as "--show"
+  slots as "SLOTS",
+  records as "RECORDS",
+  scan as "SCAN",
+  movements as "--movements FILE",
+  show as "--show"
 }
 
 table Outcome  | exit_code: u8 {
@@ -42,10 +47,16 @@ fn read_file<T: Owned>(file: cli.File, parse: fn(Str) -> T fails BadInput) -> T 
 fn run(options: Options) -> Outcome {
   slots = read_file(options.slots, text => input.read_slots(text))
   records = read_file(options.records, text => input.read_records(text, slots))
-  scan = read_file(options.scan, text => input.read_scan(text, slots))
   warehouse = Warehouse { slots, records }
 
-  work = plan.make(warehouse, scan)
+  work = if options.movements is some(movements) {
+    scan = read_file(options.scan, text => input.read_timed_scan(text, warehouse.slots))
+    log = read_file(movements, text => input.read_movements(text, warehouse.slots))
+    plan.make_with_movements(warehouse, scan, log)
+  } else {
+    plan.make(warehouse, read_file(options.scan, text => input.read_scan(text, warehouse.slots)))
+  }
+
   text = match options.show {
     :all => report.for_everyone(warehouse, work)
     :drivers => report.for_drivers(warehouse, work)

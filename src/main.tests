@@ -86,3 +86,286 @@ test "a reader that goes away ends the command with 141" with scenarios {
     expect process.wait_for_exit(1m) == 141
   })
 }
+
+// Runs the command on a row of slots, from S1 on, that have these weight limits.
+fn run_count(
+  limits: [Int],
+  booked: Str,
+  readings: Str,
+  log: Str? = none,
+  view: Str = "all",
+) -> CommandResult {
+  var slots_file = "slot,aisle,side,bay,level,max_height_mm,max_weight_kg\n"
+  for at, limit in limits { slots_file.add("S{at + 1},A,L,{at + 1},1,1900,{limit}\n") }
+
+  var result = CommandResult {}
+  scenarios.run(main, autostart: false, () => {
+    scenarios.write_file("slots", slots_file)
+    scenarios.write_file("records", "pallet,slot,height_mm,weight_kg\n{booked}\n")
+    scenarios.write_file("scan", "slot,pallet,time\n{readings}\n")
+    var command = "slots records scan --show {view}"
+    if log is some(rows) {
+      scenarios.write_file("log", "time,pallet,from,to\n{rows}\n")
+      command.add(" --movements log")
+    }
+
+    result = run_command(command)
+  })
+
+  result
+}
+
+test "proper movements during a count leave nothing to do" with scenarios {
+  result = run_count(
+    limits: [1200, 1200, 1200, 1200, 1200],
+    booked: """
+      P1,S2,1200,500
+      P3,S4,1200,500
+      P5,S5,1200,500
+      """,
+    readings: """
+      S1,P1,2027-01-06 09:00:00
+      S2,EMPTY,2027-01-06 09:01:00
+      S3,P2,2027-01-06 09:02:00
+      S4,EMPTY,2027-01-06 09:03:00
+      S5,P5,2027-01-06 09:04:00
+      """,
+    log: """
+      2027-01-06 09:50:00,P3,,S4
+      2027-01-06 09:30:00,P1,S1,S2
+      2027-01-06T09:40:00,P2,S3,
+      2027-01-06 08:00:00,P5,,S5
+      """,
+  )
+
+  expect result == CommandResult {
+    exit_code: 0,
+    stdout: """
+      The scan shows what is in 1 of 5 slots.
+      Movements overtook the scan of 4 slots.
+      To do: 0 moves, 0 corrections, 0 slots to block, 0 checks.
+
+      """,
+  }
+}
+
+test "a pallet that was put in the wrong slot during the count is rebooked" with scenarios {
+  result = run_count(
+    limits: [1200, 1200, 1200, 1200],
+    booked: "P1,S2,1200,500",
+    readings: """
+      S1,P1,2027-01-06 09:00:00
+      S2,EMPTY,2027-01-06 09:20:00
+      S3,P1,2027-01-06 09:21:00
+      S4,,
+      """,
+    log: "2027-01-06 09:10:00,P1,S1,S2",
+  )
+
+  expect result == CommandResult {
+    exit_code: 1,
+    stdout: """
+      The scan shows what is in 2 of 4 slots.
+      Movements overtook the scan of 1 slot.
+      To do: 0 moves, 1 correction, 0 slots to block, 0 checks.
+
+      WHAT HAPPENED
+        Next bay  P1  booked in S2  found in S3
+
+      OFFICE: post these corrections together, after any moves
+        P1  from S2  to S3
+
+      """,
+  }
+}
+
+test "a driver isn't sent to a slot that was filled in the second that it was read" with scenarios {
+  result = run_count(
+    limits: [600, 1200, 1200, 1200, 1200],
+    booked: """
+      P1,S1,1200,900
+      P2,S2,1200,500
+      """,
+    readings: """
+      S1,P1,2027-01-06 09:00:00
+      S2,EMPTY,2027-01-06 09:01:00
+      S3,P3,2027-01-06 09:02:00
+      S4,EMPTY,2027-01-06 09:03:00
+      S5,EMPTY,2027-01-06 09:04:00
+      """,
+    log: """
+      2027-01-06 09:01:00,P2,,S2
+      2027-01-06 09:30:00,P3,S3,
+      2027-01-06 09:02:59,P4,S4,
+      """,
+  )
+
+  expect result == CommandResult {
+    exit_code: 1,
+    stdout: """
+      The scan shows what is in 3 of 5 slots.
+      Movements overtook the scan of 2 slots.
+      To do: 1 move, 1 correction, 0 slots to block, 0 checks.
+
+      DRIVERS: make these moves, in this order
+        1.  P1  from S1  to S4  too heavy (900 kg, limit 600 kg)
+
+      OFFICE: post these corrections together, after any moves
+        P1  from S1  to S4  once it has been moved
+
+      """,
+  }
+}
+
+test "a slot is rescanned if the wrong pallet may have been shipped from it" with scenarios {
+  result = run_count(
+    limits: [1200, 1200, 1200],
+    booked: """
+      P2,S2,1200,500
+      P3,S3,1200,500
+      """,
+    readings: """
+      S1,P2,2027-01-06 09:00:00
+      S2,P1,2027-01-06 09:01:00
+      S3,P3,2027-01-06 09:02:00
+      """,
+    log: """
+      2027-01-06 09:45:00,P1,,
+      2027-01-06 09:30:00,P1,S1,
+      """,
+    view: "office",
+  )
+
+  expect result == CommandResult {
+    exit_code: 1,
+    stdout: """
+      The scan shows what is in 1 of 3 slots.
+      Movements overtook the scan of 2 slots.
+      To do: 0 moves, 0 corrections, 1 slot to block, 2 checks.
+
+      OFFICE: block these slots until they have been checked
+        S1  isn't known to be empty
+
+      CHECK: go and look
+        Rescan S1  it was read as P2 before P1 moved at 2027-01-06 09:30:00
+        Rescan S2  it was read as P1 before P1 moved at 2027-01-06 09:30:00
+
+      """,
+  }
+}
+
+test "a later movement doesn't settle a pallet that was read in two slots" with scenarios {
+  result = run_count(
+    limits: [1200, 1200, 1200, 1200],
+    booked: """
+      P1,S2,1200,500
+      P2,S3,1200,500
+      """,
+    readings: """
+      S1,EMPTY,2027-01-06 09:00:00
+      S2,P1,2027-01-06 09:01:00
+      S3,P1,2027-01-06 09:02:00
+      S4,EMPTY,2027-01-06 09:03:00
+      """,
+    log: "2027-01-06 09:30:00,P2,,S3",
+  )
+
+  expect result == CommandResult {
+    exit_code: 1,
+    stdout: """
+      The scan shows what is in 2 of 4 slots.
+      Movements overtook the scan of 0 slots.
+      To do: 0 moves, 0 corrections, 0 slots to block, 2 checks.
+
+      CHECK: go and look
+        Rescan S2  P1 was read here and in another slot
+        Rescan S3  P1 was read here and in another slot
+
+      """,
+  }
+}
+
+test "the CSV blocks overtaken slots that lose a booking, or whose movement doesn't fit"
+    with scenarios {
+  result = run_count(
+    limits: [1200, 1200, 1200, 1200, 1200],
+    booked: "P1,S2,1200,500",
+    readings: """
+      S1,P1,2027-01-06 09:00:00
+      S2,EMPTY,2027-01-06 09:01:00
+      S3,P1,2027-01-06 09:20:00
+      S4,P4,2027-01-06 09:05:00
+      S4,EMPTY,2027-01-06 09:03:00
+      S5,EMPTY,2027-01-06 09:04:00
+      """,
+    log: """
+      2027-01-06 09:10:00,P1,S1,S2
+      2027-01-06 09:30:00,P4,S4,
+      2027-01-06 09:40:00,P5,S5,
+      """,
+    view: "csv",
+  )
+
+  expect result == CommandResult {
+    exit_code: 1,
+    stdout: """
+      action,slot,pallet,after_move
+      block,S2,,
+      block,S5,,
+      unbook,S2,P1,
+      book,S3,P1,
+
+      """,
+  }
+}
+
+test "a movement on a day that doesn't exist is refused" with scenarios {
+  result = run_count(
+    limits: [1200, 1200, 1200, 1200, 1200],
+    booked: """
+      P1,S2,1200,500
+      P3,S4,1200,500
+      P5,S5,1200,500
+      """,
+    readings: """
+      S1,P1,2027-01-06 09:00:00
+      S2,EMPTY,2027-01-06 09:01:00
+      S3,P2,2027-01-06 09:02:00
+      S4,EMPTY,2027-01-06 09:03:00
+      S5,P5,2027-01-06 09:04:00
+      """,
+    log: """
+      2027-01-06 09:50:00,P3,,S4
+      2027-02-30 09:30:00,P1,S1,S2
+      2027-01-06 09:40:00,P2,S3,
+      2027-01-06 08:00:00,P5,,S5
+      """,
+  )
+
+  expect result == CommandResult {
+    exit_code: 2,
+    stderr: "pallets: log: line 3: time must be a real date and time, written like 2027-01-06 09:30:00\n",
+  }
+}
+
+test "without --movements, a scan's times are ignored" with scenarios {
+  result = run_count(limits: [1200, 1200], booked: "P1,S2,1200,500", readings: """
+    S1,P1,2027-01-06 09:00:00
+    S2,EMPTY,morning
+    """)
+
+  expect result == CommandResult {
+    exit_code: 1,
+    stdout: """
+      The scan shows what is in 2 of 2 slots.
+      To do: 0 moves, 1 correction, 0 slots to block, 0 checks.
+
+      WHAT HAPPENED
+        Next bay  P1  booked in S2  found in S1
+
+      OFFICE: post these corrections together, after any moves
+        P1  from S2  to S1
+
+      """,
+  }
+}

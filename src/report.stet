@@ -37,7 +37,13 @@ fn summary(warehouse: Warehouse, plan: Plan) -> Text {
   correction_count = plan.corrections.size.with_noun("correction", "corrections")
   block_count = plan.blocks.size.with_noun("slot", "slots")
   check_count = plan.checks.size.with_noun("check", "checks")
+  overtaken: Text = match plan.overtaken_count {
+    some(count) => "Movements overtook the scan of {count.with_noun("slot", "slots")}.\n"
+    none => ""
+  }
+
   "The scan shows what is in {plan.racks.contents.size.with_commas()} of {all_slots}.\n"
+    + overtaken
     + "To do: {move_count}, {correction_count}, {block_count} to block, {check_count}.\n"
 }
 

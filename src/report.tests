@@ -167,3 +167,10 @@ test "a suspect slot's check names the reading and the movement, and comes befor
     "Scan AL11 heavy is booked here, and is too heavy (900 kg, limit 500 kg)",
   ]
 }
+
+test "the summary's second line counts the overtaken slots" {
+  (count, words) = each((0, "0 slots"), (1, "1 slot"), (1200, "1,200 slots"))
+  warehouse = sketch.warehouse("")
+  made = Plan { ..plan.make(warehouse, []), overtaken_count: count }
+  expect summary(warehouse, made).lines()[1] == "Movements overtook the scan of {words}."
+}

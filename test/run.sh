@@ -23,6 +23,10 @@ example=$(dirname "$0")/../example
 expect_exit 1 "$PROGRAM" "$example/slots.csv" "$example/records.csv" "$example/scan.csv"
 diff "$example/report.txt" out
 
+expect_exit 1 "$PROGRAM" "$example/slots.csv" "$example/records.csv" "$example/timed-scan.csv" \
+  --movements "$example/movements.csv"
+diff "$example/movements-report.txt" out
+
 expect_exit 2 "$PROGRAM" "$example/slots.csv" "$example/records.csv" missing
 expect_text err 'no such file or folder'
 
