@@ -3,6 +3,8 @@
 import random
 import ./movements { Movement, TimedReading }
 import ./plan { Plan }
+import ./racks { Content }
+import ./sketch
 import ./warehouse { PalletId, SlotId, Warehouse }
 import ./worlds { Kind, World, random_world }
 
@@ -43,6 +45,40 @@ pub fn random_count(kind: Kind, seed: u64) -> Count {
 }
 
 fn any_time(edit rng: random.Rng) -> Moment { Moment.from_seconds(rng.below(5)) }
+
+// Plays a count of five slots in which nobody makes a mistake. Each second has one reading or one
+// movement. Pallets arrive, leave, come back, move outside the racks and are put back where they
+// were.
+pub fn faultless_count(seed: u64) -> Count {
+  slots: List<SlotId> = ["AL10", "AL11", "AL20", "AR10", "BL10"]
+  pallets: List<PalletId> = ["a", "b", "c", "d", "unmeasured"]
+  var rng = random.new(seed), scan = List<TimedReading>(), log = List<Movement>()
+  var standing = Map<PalletId, SlotId>()
+  for at, pallet in pallets {
+    if rng.below(2) == 0 { standing[pallet] = slots[at] }
+  }
+
+  for second in 0..rng.below(40) {
+    time = Moment.from_seconds(second)
+    slot = slots[rng.below(slots.size)]
+    held = pallets.first_where(pallet => standing.get(pallet) == slot)
+    if rng.below(3) > 0 {
+      content: Content = if held is some(pallet) { :pallet(pallet) } else { :empty }
+      scan.push(TimedReading { time, slot, content })
+      continue
+    }
+
+    pallet = pallets[rng.below(pallets.size)]
+    from = standing.swap_remove(pallet)
+    if held is none or held == pallet { standing[pallet] = slot }
+    log.push(Movement { time, pallet, from, to: standing.get(pallet) })
+  }
+
+  rng.shuffle(edit scan)
+  rng.shuffle(edit log)
+  bookings = standing.map((pallet, slot) => "{slot}={pallet}").join(" ")
+  Count { warehouse: sketch.warehouse("=a {bookings}"), scan, log }
+}
 
 pub fn Count.plan(self) -> Plan { plan.make_with_movements(@warehouse, @scan, @log) }
 

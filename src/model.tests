@@ -1,7 +1,7 @@
 // Tries whole plans on random warehouses, against a plain model of the rules in NOTES.md. The model
 // uses none of the program's own rules.
 import random
-import ./counts { random_count }
+import ./counts { faultless_count, random_count }
 import ./plan { Plan }
 import ./racks { Content }
 import ./warehouse { Load, PalletId, Record, SlotId }
@@ -292,4 +292,29 @@ test "with movements, the plan is that of the readings that remain, with suspect
   })
 
   expect made.overtaken_count == slots.count(slot => count.judged_by(slot) is not none)
+}
+
+test "if nobody makes a mistake, there's nothing to do, however readings and movements interleave" (
+  seed: u64,
+) {
+  expect not faultless_count(seed +% u64(each(0..8))).plan().has_work()
+}
+
+test "drivers are only sent, and pallets only rebooked, on the word of current readings" (
+  seed: u64,
+) {
+  count = random_count(each(Kind.all), seed)
+  made = count.plan()
+  current = count.scan.filter(reading => count.overtaker(reading) is none)
+  world = World {
+    warehouse: count.warehouse,
+    scan: current.map(reading => (reading.slot, reading.content)),
+  }
+
+  (known, _) = world.after_moves(made)
+  expect made.racks.contents.all((slot, content) => known.get(slot) == content)
+  for pallet, correction in made.corrections {
+    slot = correction.to else continue
+    expect world.booked(pallet).has(slot) or known.get(slot) == :pallet(pallet)
+  }
 }
