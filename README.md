@@ -98,9 +98,10 @@ pallet.
 **Proved,** of reading the files: no label that's read holds a character that's unsafe to print.
 
 The other proofs start from the files' contents once they've been read, and stop at the plan, before
-it's printed. They take the scan to be true and current.
+it's printed. They take the scan to be true, and any change since a reading to be in the log.
 
-**Proved,** of the whole plan (`make` in src/plan.stet):
+**Proved,** of the whole plan (`make` in src/plan.stet). With `--movements`, the scan here is the
+readings that remain.
 - The racks that the plan works from are exactly the scan after the plan's moves. Every reading that
   no other contradicts is used, and nothing else is. So a slot only counts as empty if it was read
   that way and no other, or a move has emptied it.
@@ -108,12 +109,23 @@ it's printed. They take the scan to be true and current.
   its height and weight are both known and within that slot's limits.
 - After the corrections, no pallet has two locations and no slot has two pallets, even if the records
   began that way.
-- A slot is blocked just if it was booked or read, isn't known to be empty, and ends with no booking.
-  So an unscanned slot that had a booking still has one afterward, or is blocked. The booking itself
-  is kept, unless its pallet was found elsewhere, or the slot or the pallet was booked twice.
+- A slot is blocked just if it was booked, read or found suspect, isn't known to be empty, and ends
+  with no booking. So an unscanned slot that had a booking still has one afterward, or is blocked. The
+  booking itself is kept, unless its pallet was found elsewhere, or the slot or the pallet was booked
+  twice. A slot is suspect if its movement doesn't fit its reading, and finding those is only tested.
 - No booking is left that disagrees with what's known to be in the racks or on the floor after the
   moves. Each pallet that's known to stand in a slot that can hold it is booked there, and a pallet
   that stands in its one recorded slot gets no correction.
+
+**Proved,** with `--movements` (`sift` in src/sifting.stet, and `make_with_movements` in src/plan.stet):
+- The readings that remain are just the current ones, and the overtaken ones that disagree with a
+  current one taken no later than the first movement to overtake them.
+- An overtaken reading is never believed, even if it's kept.
+- A driver is only sent to or from a slot that has a current reading, and for a pallet that has one.
+  This rests on the rehearsal below.
+- A pallet only gets a new booking where a current reading has it, or where a driver takes it. A
+  pallet's one booking isn't touched without a current reading of it or its slot, unless the slot is
+  booked twice.
 
 **Proved of one step,** while the code around it is only tested:
 - Of the slots that the search holds to be free, it picks a recorded one that can hold the pallet, and
@@ -139,12 +151,18 @@ code 101 and no report, and it's only tested that this never happens.
   and only a ring costs an extra move. If each moved pallet has one recorded slot, and all could be in
   theirs, they are. The list of moves isn't always the shortest possible.
 - The name of each mismatch, and the list of checks, against plain models.
-- Reading the files, by writing warehouses out and reading them back, and by padding their labels
-  with spaces and invisible characters.
+- Which slots are suspect, their checks and the count of overtaken slots, against a plain model.
+- That a count in which nobody makes a mistake leaves nothing to do, by playing such counts at random.
+  test/movements.py plays one of 100,000 slots.
+- Reading the log and the times, by examples.
+- Reading the other files, by writing warehouses out and reading them back, and by padding their
+  labels with spaces and invisible characters.
 - Printing the plan, by reading the moves, corrections and blocks back, and posting the CSV a row at
   a time. test/size.py also acts on what the built command prints for 20,000 slots.
 
-An ordinary count of 100,000 slots takes under a second. Making room in a warehouse that's full and
-shuffled at random is slower, and the more so the more sizes of slot it has. That takes 10 to 45
-seconds for 100,000 slots of five sizes, about 35 for 20,000 slots of 300 sizes, and about 12 for
-4,000 slots that all differ. In that last case, twice the slots take some eight times as long.
+An ordinary count of 100,000 slots takes under a second, even with as many movements.
+
+Making room in a warehouse that's full and shuffled at random is slower, and the more so the more
+sizes of slot it has. That takes 10 to 45 seconds for 100,000 slots of five sizes, about 35 for
+20,000 slots of 300 sizes, and about 12 for 4,000 slots that all differ. In that last case, twice
+the slots take some eight times as long.

@@ -50,6 +50,24 @@ pub spec fn is_overtaken_by(log: [Movement], reading: TimedReading, row: Int) ->
   }
 }
 
+pub proof fn some_movement_is_first(log: [Movement], reading: TimedReading) {
+  claim is_current(log, reading) or any row, _ in log { is_overtaken_by(log, reading, row) }
+
+  if log.size > 0 {
+    earlier = log[..log.size - 1]
+    some_movement_is_first(earlier, reading)
+    prove if is_current(earlier, reading) {
+      is_current(log, reading) or is_overtaken_by(log, reading, log.size - 1)
+    }
+
+    prove every row, _ in earlier {
+      if is_overtaken_by(earlier, reading, row) {
+        is_overtaken_by(log, reading, row) or is_overtaken_by(log, reading, log.size - 1)
+      }
+    }
+  }
+}
+
 // A movement's time and row. These sort into the order in which the movements were made.
 type Turn = (Moment, Size)
 

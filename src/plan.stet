@@ -8,8 +8,8 @@ import ./mismatches { Mismatch }
 import ./movements { History, Movement, TimedReading }
 import ./moves
 import ./racks { Content, Move, Racks, Reading, shows, was_scanned }
-import ./replay { agrees, holds_after, is_on_floor_after, is_possible }
-import ./sifting { OvertakenSlots }
+import ./replay { agrees, holds_after, is_on_floor_after, is_possible, was_read_or_brought }
+import ./sifting { OvertakenSlots, is_currently_read }
 import ./warehouse { PalletId, SlotId, Warehouse }
 
 // `racks` is how they'll be after the moves. `overtaken_count` is none if there was no log.
@@ -29,9 +29,53 @@ pub fn make_with_movements(
   scan: [TimedReading],
   take log: List<Movement>,
 ) -> Plan {
+  // A driver is only sent to or from a slot that has a current reading.
+  claim every move in result.moves {
+    every slot: SlotId {
+      if move.from == :slot(slot) or move.to == :slot(slot) {
+        any content: Content { is_currently_read(scan, log, slot, content) }
+      }
+    }
+  }
+
+  // A pallet is only moved if it has a current reading.
+  claim every move in result.moves {
+    any slot: SlotId { is_currently_read(scan, log, slot, :pallet(move.pallet)) }
+  }
+
+  // A pallet is only rebooked where a current reading has it, or where a driver takes it.
+  claim every pallet: PalletId, slot: SlotId {
+    if ends_booked(warehouse, result.corrections, pallet, slot)
+        and not was_booked(warehouse, pallet, slot) {
+      is_currently_read(scan, log, slot, :pallet(pallet))
+        or any move in result.moves { move.pallet == pallet and move.to == :slot(slot) }
+    }
+  }
+
+  // A record isn't touched without a current reading of its slot or its pallet, unless it's part of
+  // a double booking.
+  claim every pallet, record in warehouse.records {
+    if record.booked is [slot]
+        and (every content: Content { not is_currently_read(scan, log, slot, content) })
+        and (every other: SlotId { not is_currently_read(scan, log, other, :pallet(pallet)) })
+        and every other: PalletId { other == pallet or not was_booked(warehouse, other, slot) } {
+      not result.corrections.has(pallet)
+    }
+  }
+
   sifted = sifting.sift(scan, History.new(log))
   suspects = sifted.overtaken.filter((_, overtaken) => not overtaken.fits())
-  Plan { ..make(warehouse, sifted.remaining, suspects), overtaken_count: sifted.overtaken.size }
+  made = make(warehouse, sifted.remaining, suspects)
+  prove every pallet: PalletId, slot: SlotId {
+    if holds_after(sifted.remaining, made.moves, slot, :pallet(pallet)) {
+      shows(sifted.remaining, slot, :pallet(pallet))
+        or any move in made.moves { move.pallet == pallet and move.to == :slot(slot) }
+    }
+  } by {
+    was_read_or_brought(sifted.remaining, made.moves, slot, pallet)
+  }
+
+  Plan { ..made, overtaken_count: sifted.overtaken.size }
 }
 
 // `suspects` are the slots that have no reading left in `scan`, and whose movement doesn't fit.
@@ -46,6 +90,15 @@ pub fn make(warehouse: Warehouse, scan: [Reading], suspects: OvertakenSlots = Ma
   claim every move in result.moves {
     if move.to is :slot(slot) {
       was_scanned(scan, slot) and warehouse.can_hold(slot, move.pallet)
+    }
+  }
+
+  // Nor is a driver sent to or from a slot whose readings are in doubt.
+  claim every move in result.moves {
+    every slot: SlotId {
+      if move.from == :slot(slot) or move.to == :slot(slot) {
+        any content: Content { shows(scan, slot, content) }
+      }
     }
   }
 
@@ -184,6 +237,12 @@ fn rehearse(proposed: [Move], warehouse: Warehouse, scanned: Racks) -> Racks? {
       if move.to is :slot(slot) {
         scanned.contents.has(slot) and warehouse.can_hold(slot, move.pallet)
       }
+    }
+  }
+
+  claim if result is not none {
+    every move in proposed {
+      if move.from is :slot(slot) { scanned.contents.has(slot) }
     }
   }
 

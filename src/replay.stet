@@ -34,3 +34,15 @@ pub spec fn agrees(racks: Racks, scan: [Reading], moves: [Move]) -> Bool {
       racks.on_floor.has(pallet) == is_on_floor_after(moves, pallet)
     }
 }
+
+// Only the scan or a move can put a pallet in a slot.
+pub proof fn was_read_or_brought(scan: [Reading], moves: [Move], slot: SlotId, pallet: PalletId) {
+  claim if holds_after(scan, moves, slot, :pallet(pallet)) {
+    shows(scan, slot, :pallet(pallet))
+      or any move in moves { move.pallet == pallet and move.to == :slot(slot) }
+  }
+
+  if moves.size > 0 {
+    was_read_or_brought(scan, moves[..moves.size - 1], slot, pallet)
+  }
+}
