@@ -53,19 +53,7 @@ pub spec fn is_overtaken_by(log: [Movement], reading: TimedReading, row: Int) ->
 pub proof fn some_movement_is_first(log: [Movement], reading: TimedReading) {
   claim is_current(log, reading) or any row, _ in log { is_overtaken_by(log, reading, row) }
 
-  if log.size > 0 {
-    earlier = log[..log.size - 1]
-    some_movement_is_first(earlier, reading)
-    prove if is_current(earlier, reading) {
-      is_current(log, reading) or is_overtaken_by(log, reading, log.size - 1)
-    }
-
-    prove every row, _ in earlier {
-      if is_overtaken_by(earlier, reading, row) {
-        is_overtaken_by(log, reading, row) or is_overtaken_by(log, reading, log.size - 1)
-      }
-    }
-  }
+  if log.size > 0 { some_movement_is_first(log[..log.size - 1], reading) }
 }
 
 // A movement's time and row. These sort into the order in which the movements were made.
@@ -104,10 +92,6 @@ fn turns_in(log: [Movement]) -> Turns {
 
   var turns = Turns()
   for row, movement in log {
-    invariant every subject: Subject, done: Turn {
-      lists(turns, subject, done) == (done.1 < row and is_turn_of(log, subject, done))
-    }
-
     turn: Turn = (movement.time, row)
     add_turn(edit turns, :pallet(movement.pallet), turn)
     if movement.from is some(slot) { add_turn(edit turns, :slot(slot), turn) }
@@ -151,6 +135,5 @@ fn History.next_turn(self, subject: Subject, since: Moment) -> Turn? {
   }
 
   turns = try @turns.get(subject)
-  prove turns.is_partitioned(turn => turn.0 < since)
   turns.get(turns.partition_point(turn => turn.0 < since))
 }

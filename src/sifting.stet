@@ -122,8 +122,6 @@ proof fn kept_stays_in_doubt(
 
   prove every other in scan {
     if is_current(log, other) { remaining.has((other.slot, other.content)) }
-  } by {
-    prove not is_set_aside(scan, log, other)
   }
 
   prove every reading in scan {
@@ -133,10 +131,6 @@ proof fn kept_stays_in_doubt(
       is_current(log, reading)
     }
   } by {
-    prove every other in scan {
-      if is_current(log, other) { not disagree(reading, other) }
-    }
-
     some_movement_is_first(log, reading)
   }
 }
@@ -162,9 +156,7 @@ fn earliest_current(scan: [TimedReading], history: History) -> Map<Subject, Mome
   claim are_first_reads(result, scan, history.log)
 
   var first_read = Map<Subject, Moment>()
-  for at, reading in scan {
-    invariant are_first_reads(first_read, scan[..at], history.log)
-
+  for reading in scan {
     if history.overtaker(reading) is none { note_reading(edit first_read, reading) }
   }
 
