@@ -110,9 +110,10 @@ readings that remain.
 - After the corrections, no pallet has two locations and no slot has two pallets, even if the records
   began that way.
 - A slot is blocked just if it was booked, read or found suspect, isn't known to be empty, and ends
-  with no booking. So an unscanned slot that had a booking still has one afterward, or is blocked. The
-  booking itself is kept, unless its pallet was found elsewhere, or the slot or the pallet was booked
-  twice. A slot is suspect if its movement doesn't fit its reading, and finding those is only tested.
+  with no booking. So an unscanned slot that had a booking still has one afterward, or is blocked.
+  The booking itself is kept, unless its pallet was found elsewhere, or the slot or the pallet was
+  booked twice. A slot is suspect if its movement doesn't fit its reading, and finding those is only
+  tested.
 - No booking is left that disagrees with what's known to be in the racks or on the floor after the
   moves. Each pallet that's known to stand in a slot that can hold it is booked there, and a pallet
   that stands in its one recorded slot gets no correction.
