@@ -1,8 +1,13 @@
 # Notes
 
 ## Open questions
-- **Is a scan's row refused for a bad time if it has no pallet?** It is, with `--movements`, as it is
-  for an unlisted slot. Such a row isn't a reading, so its time may be blank.
+The ticket for `--outside` says to leave the bookings at those places be. In two cases that would
+break a rule that must always hold, so the rule wins. Is each handled as the office would want?
+- **A pallet is booked outside the racks, but the scan finds it in a slot.** Rule 6 means that the
+  booking has to go, so the pallet is treated like any other that's misplaced.
+- **A pallet is booked outside the racks, and somewhere else too.** Rule 3 leaves it one booking at
+  most. Unless the scan finds it, it keeps the outside one, even against a slot that wasn't scanned.
+  If it has two outside, nothing says which is right, so it keeps none and has to be found.
 
 ## Rules that must always hold
 With `--movements`, rules 1 to 7 hold of the readings that remain once some are set aside.
@@ -19,7 +24,11 @@ With `--movements`, rules 1 to 7 hold of the readings that remain once some are 
 9. If the records began right, every pallet stands safely, every reading was true when taken, and
    every movement was made as logged, then there's nothing to do, however they interleave in
    different seconds.
-10. No label that's read, from any file, holds a character that's unsafe to print.
+10. No label that's read, from any file or from `--outside`, holds a character that's unsafe to print.
+11. No driver is sent to a place outside the racks, and no pallet gets a new booking there. A pallet
+    with no room goes to the floor.
+12. A place that's neither in the slots file nor given by `--outside` stops the run, with its file
+    and line.
 
 ## Other rules
 - "Safely hold" covers only the slot's own height and weight limits, and a pallet that's exactly at a
@@ -28,7 +37,8 @@ With `--movements`, rules 1 to 7 hold of the readings that remain once some are 
 - A pallet that isn't where it's recorded, and wasn't seen anywhere else, stays in the records with no
   location, and someone is asked to look for it. It's never written off.
 - If the records book a slot or a pallet twice, and the scan can't say which is right, none of those
-  bookings is kept, and their slots are blocked until they're scanned.
+  bookings is kept, and their slots are blocked until they're scanned. A booking outside the racks may
+  be kept, as below.
 - A safe pallet is only moved to make room if it's in the wrong slot itself, and another would
   otherwise be left on the floor, however the rest of the pallets that move were arranged.
 - Recorded and nearest slots matter more than fewer moves. So two swapped pallets that can't stay are
@@ -57,8 +67,7 @@ With `--movements`, rules 1 to 7 hold of the readings that remain once some are 
 - Only a pallet with exactly one booking is explained. The others just get a correction.
 - Labels are compared exactly, apart from spaces of any kind and invisible characters around them. A
   label that has nothing else is blank. Column names, sides and `EMPTY` may be in any case.
-- A bad row stops the run, with its file and line. That includes a slot that isn't in the slots file,
-  so a dock or a staging area has to be exported as no location.
+- A bad row stops the run, with its file and line.
 - Heights are whole millimeters, and weights have at most three decimal places.
 
 With `--movements`:
@@ -76,3 +85,20 @@ With `--movements`:
 - A missing or bad time, an unlisted slot, or a movement whose pallet is blank or `EMPTY` is a bad
   row. What can't be seen around a time is dropped, as it is around a label. A time has no zone,
   fraction or leap second, and its `T` is a capital.
+- A scan's row that has no pallet isn't a reading, so its time may be blank. A malformed one is still
+  refused.
+
+With `--outside`:
+- The records and the log may name these places, but the scan may not. In the log, one means what a
+  blank does.
+- They aren't slots. Each holds any number of pallets, of any size, measured or not. They're never
+  blocked, listed for scanning or counted in the summary.
+- A pallet that's booked at just one of them, and isn't found in the racks, keeps that booking and
+  isn't missing. It loses any booking that it has in a slot too, and that slot is blocked and listed
+  as for any lost booking. Readings that are in doubt don't count as finding it.
+- A pallet that's booked at two or more of them, and isn't found, loses all of its bookings, and
+  someone is asked to look for it.
+- A pallet that's found in the racks loses its bookings outside, and is rebooked, moved or measured
+  like any other. If it had just one booking, its mismatch is called "Elsewhere".
+- Names are read and compared as labels are, and may be repeated or unused. One that's blank, has a
+  control character or is in the slots file stops the run, with a message that mentions `--outside`.
