@@ -34,6 +34,13 @@ test "a pallet that's taken to the floor isn't missing" {
   expect checks("AL11=heavy", "AL11=heavy").is_empty()
 }
 
+test "a pallet that's booked at one place outside the racks isn't missing" {
+  expect checks("DOCK=a DOCK=tall_heavy STAGE=unmeasured", "AL10").is_empty()
+  expect checks("DOCK=a AL10=a", "AL10").is_empty()
+  expect checks("DOCK=a AL10=a", "") == [:unscanned("AL10")]
+  expect checks("DOCK=a STAGE=a", "") == [:missing("a")]
+}
+
 // A plain model of the checks of one slot, from NOTES.md. `content` is what's known to be in it
 // after the moves.
 fn World.checks_of(self, slot: SlotId, content: Content?, made: Plan) -> List<Check> {

@@ -38,7 +38,9 @@ pub fn correct(warehouse: Warehouse, racks: Racks) -> Corrections {
 
   // No slot has two pallets.
   claim every slot: SlotId, one: PalletId, other: PalletId {
-    if ends_booked(warehouse, result, one, slot) and ends_booked(warehouse, result, other, slot) {
+    if warehouse.slots.has(slot)
+        and ends_booked(warehouse, result, one, slot)
+        and ends_booked(warehouse, result, other, slot) {
       one == other
     }
   }
@@ -141,8 +143,13 @@ spec fn is_unchecked(warehouse: Warehouse, racks: Racks, pallet: PalletId, slot:
     and not racks.contents.has(slot)
 }
 
-// An unchecked booking is trusted unless another has the same pallet or the same slot.
 spec fn is_trusted(warehouse: Warehouse, racks: Racks, pallet: PalletId, slot: SlotId) -> Bool {
+  is_unrivaled(warehouse, racks, pallet, slot)
+    or is_only_one_outside(warehouse, racks, pallet, slot)
+}
+
+// The booking is unchecked, and no other such has the same pallet or the same slot.
+spec fn is_unrivaled(warehouse: Warehouse, racks: Racks, pallet: PalletId, slot: SlotId) -> Bool {
   is_unchecked(warehouse, racks, pallet, slot)
     and (every other: SlotId {
       other == slot or not is_unchecked(warehouse, racks, pallet, other)
@@ -150,6 +157,19 @@ spec fn is_trusted(warehouse: Warehouse, racks: Racks, pallet: PalletId, slot: S
     and (every other: PalletId {
       other == pallet or not is_unchecked(warehouse, racks, other, slot)
     })
+}
+
+// The booking is unchecked, and is the pallet's only such outside the racks.
+spec fn is_only_one_outside(
+  warehouse: Warehouse,
+  racks: Racks,
+  pallet: PalletId,
+  place: SlotId,
+) -> Bool {
+  every other: SlotId {
+    (other == place)
+      == (warehouse.is_outside(other) and is_unchecked(warehouse, racks, pallet, other))
+  }
 }
 
 fn unchecked_bookings(warehouse: Warehouse, racks: Racks) -> List<(PalletId, SlotId)> {
@@ -179,5 +199,11 @@ fn trusted_bookings(warehouse: Warehouse, racks: Racks) -> Map<PalletId, SlotId>
 
   bookings = unchecked_bookings(warehouse, racks)
   only_pallet = undisputed(bookings.map(((pallet, slot)) => (slot, pallet)))
-  undisputed(bookings).filter((pallet, slot) => only_pallet.get(slot) == pallet)
+  var trusted = undisputed(bookings).filter((pallet, slot) => only_pallet.get(slot) == pallet)
+
+  // A booking outside the racks may share its place, and outranks an unchecked one in a slot.
+  outside = bookings.filter(((_, place)) => warehouse.is_outside(place))
+  for pallet, place in undisputed(outside) { trusted[pallet] = place }
+
+  trusted
 }

@@ -45,3 +45,24 @@ test "a pallet on the floor has no location, even if its slot wasn't scanned" {
   expect racks.carry_out(Move { pallet: "heavy", from: :slot("AL11"), to: :floor })
   expect correct(sketch.warehouse("AL10=heavy"), racks).get("heavy") == Correction { to: none }
 }
+
+test "any number of pallets, of any size, keep their bookings outside the racks" {
+  expect corrected("DOCK=a DOCK=tall_heavy DOCK=unmeasured STAGE=b", each("", "AL10")) == ""
+}
+
+test "a booking outside the racks goes if the pallet is found in them, but not on a doubt" {
+  expect corrected("DOCK=a DOCK=b", "AL10=a") == "a>AL10"
+  expect corrected("DOCK=a AL10=a", "AL10=a") == "a>AL10"
+  expect corrected("DOCK=unmeasured", "AL10=unmeasured") == "unmeasured>none"
+  expect corrected("DOCK=a", each("AL10=a AL20=a", "AL10=a AL10")) == ""
+}
+
+test "a pallet that isn't found keeps its booking outside the racks, and loses one in a slot" {
+  expect corrected("AL10=a DOCK=a DOCK=b", each("", "AL10", "AL10=stranger")) == "a>DOCK"
+  expect corrected("AL10=a DOCK=a AL10=b", "") == "a>DOCK b>none"
+}
+
+test "a pallet that's booked at two places outside the racks keeps neither" {
+  expect corrected("DOCK=a STAGE=a DOCK=b", "") == "a>none"
+  expect corrected("DOCK=a STAGE=a AL10=a", "") == "a>none"
+}

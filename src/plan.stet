@@ -162,11 +162,16 @@ pub fn make(warehouse: Warehouse, scan: [Reading], suspects: OvertakenSlots = Ma
     }
   }
 
-  // Two bookings have the same pallet just when they have the same slot.
+  // Two bookings have the same pallet just when they have the same slot, though pallets may share a
+  // place outside the racks.
   claim every pallet: PalletId, slot: SlotId, other_pallet: PalletId, other_slot: SlotId {
     if ends_booked(warehouse, result.corrections, pallet, slot)
         and ends_booked(warehouse, result.corrections, other_pallet, other_slot) {
-      (pallet == other_pallet) == (slot == other_slot)
+      if pallet == other_pallet {
+        slot == other_slot
+      } else {
+        slot != other_slot or not warehouse.slots.has(slot)
+      }
     }
   }
 

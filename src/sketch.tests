@@ -45,7 +45,8 @@ fn load(name: Str) -> Load {
   }
 }
 
-// Reads bookings such as "AL10=a AL20=heavy =b", where b has no location.
+// Reads bookings such as "AL10=a AL20=heavy =b DOCK=c", where b has no location, and c is outside
+// the racks.
 pub fn warehouse(bookings: Str) -> Warehouse {
   var records = Map<PalletId, Record>()
   for word in bookings.words() {

@@ -18,7 +18,8 @@ pub data Slot { place: Place, limits: Limits }
 // A measure is none if the records don't give it.
 pub data Load { height: Millimeters?, weight: Kilograms? }
 
-// Faulty records may book a pallet in several slots, or in none.
+// Faulty records may book a pallet in several slots, or in none. A booking may also name a place
+// that's outside the racks.
 pub data Record { load: Load, booked: List<SlotId> }
 
 pub data Warehouse { slots: Map<SlotId, Slot>, records: Map<PalletId, Record> }
@@ -71,8 +72,12 @@ pub fn Warehouse.is_overloaded(self, slot: SlotId, pallet: PalletId) -> Bool {
     and record.load.exceeds(rack.limits)
 }
 
+// A place such as the dock is named like a slot, but isn't one of `slots`. It holds any number of
+// pallets, and is never scanned.
+pub fn Warehouse.is_outside(self, place: SlotId) -> Bool { not @slots.has(place) }
+
 pub fn Warehouse.slot(self, slot: SlotId) -> Slot {
-  @slots.get(slot) else panic("the input only names slots that are in the slots file")
+  @slots.get(slot) else panic("a place outside the racks has no position or limits")
 }
 
 pub fn Warehouse.place(self, slot: SlotId) -> Place { @slot(slot).place }
