@@ -3,7 +3,7 @@
 import ./racks { Racks }
 import ./warehouse { PalletId, Place, SlotId, Warehouse }
 
-// A pallet that's booked in one slot, and was found in another.
+// A pallet that was found in one slot, and is booked in another or outside the racks.
 pub data Stray { pallet: PalletId, booked: SlotId, found: SlotId }
 
 // A shift is 1 toward the higher bays, or -1 toward the lower ones.
@@ -22,7 +22,7 @@ pub fn explain(warehouse: Warehouse, racks: Racks) -> List<Mismatch> {
     stray = copy strays.get(place) else continue
     mismatch = swap_with(stray, warehouse, strays)
       else run_through(stray, warehouse, strays)
-      else Mismatch { pattern: lone_pattern(warehouse.place(stray.booked), place), strays: [stray] }
+      else Mismatch { pattern: lone_pattern(stray, warehouse), strays: [stray] }
 
     for explained in mismatch.strays { strays.swap_remove(warehouse.place(explained.found)) }
     mismatches.push(mismatch)
@@ -45,8 +45,12 @@ fn find_strays(warehouse: Warehouse, racks: Racks) -> Unexplained {
   strays
 }
 
+fn booked_place(stray: Stray, warehouse: Warehouse) -> Place? {
+  if warehouse.is_outside(stray.booked) { none } else { warehouse.place(stray.booked) }
+}
+
 fn partner(stray: Stray, warehouse: Warehouse, strays: Unexplained) -> Stray? {
-  other = try strays.get(warehouse.place(stray.booked))
+  other = try strays.get(try booked_place(stray, warehouse))
   if other.booked == stray.found { other } else { none }
 }
 
@@ -57,7 +61,7 @@ fn swap_with(stray: Stray, warehouse: Warehouse, strays: Unexplained) -> Mismatc
 // Returns the run of two or more neighbors that are all one bay out in the same direction.
 fn run_through(stray: Stray, warehouse: Warehouse, strays: Unexplained) -> Mismatch? {
   found = warehouse.place(stray.found)
-  shift = try bay_shift(warehouse.place(stray.booked), found)
+  shift = try bay_shift(try booked_place(stray, warehouse), found)
   lower = shifted_neighbors(found, -1, shift, warehouse, strays)
   higher = shifted_neighbors(found, 1, shift, warehouse, strays)
   if lower.is_empty() and higher.is_empty() { return none }
@@ -76,7 +80,8 @@ fn shifted_neighbors(
   loop {
     place.bay = u32.of(Int(place.bay) + step) else return neighbors
     stray = strays.get(place) else return neighbors
-    if bay_shift(warehouse.place(stray.booked), place) != shift { return neighbors }
+    booked = booked_place(stray, warehouse) else return neighbors
+    if bay_shift(booked, place) != shift { return neighbors }
     if partner(stray, warehouse, strays) is not none { return neighbors }
     neighbors.push(stray)
   }
@@ -87,7 +92,9 @@ fn bay_shift(booked: Place, found: Place) -> Int? {
   if shift.abs() == 1 and found == Place { ..booked, bay: found.bay } { shift } else { none }
 }
 
-fn lone_pattern(booked: Place, found: Place) -> Pattern {
+fn lone_pattern(stray: Stray, warehouse: Warehouse) -> Pattern {
+  booked = booked_place(stray, warehouse) else return :elsewhere
+  found = warehouse.place(stray.found)
   if found == Place { ..booked, level: found.level } { return :wrong_level }
   if found == Place { ..booked, side: found.side } { return :opposite_side }
   if bay_shift(booked, found) is not none { :next_bay } else { :elsewhere }

@@ -52,6 +52,11 @@ test "a swap isn't taken into the run beside it" {
     == [(:run(-1), "a b"), (:swap, "d c")]
 }
 
+test "a pallet that's booked outside the racks is from elsewhere, and ends a run" {
+  expect explained("AL10=a AL20=b DOCK=c AL40=d DOCK=e", "AL20=a AL30=b AL40=c AL50=d")
+    == [(:run(1), "a b"), (:elsewhere, "c"), (:next_bay, "d")]
+}
+
 // The rest is a plain model of the names, from NOTES.md. It looks at one stray at a time.
 fn World.strays(self) -> List<Stray> {
   @known().filter_map((found, content) => {

@@ -12,6 +12,13 @@ test "a pallet that goes back to its recorded slot needs no correction" {
   expect plan.has_work() and plan.corrections.is_empty()
 }
 
+test "a pallet that's too much for its slot isn't sent back to the dock where it's booked" {
+  (readings, to) = each(("AL11=heavy AL20", "AL20"), ("AL11=heavy", "floor"))
+  plan = make(sketch.warehouse("DOCK=heavy"), sketch.scan(readings))
+  expect sketch.moves_text(plan.moves) == "heavy:AL11>{to}"
+  expect plan.corrections["heavy"].to == if to == "floor" { none } else { SlotId(to) }
+}
+
 test "the rehearsal refuses a slot that's too weak, full or unscanned, and doing nothing" {
   warehouse = sketch.warehouse("AL10=heavy AL20=a")
   racks = sketch.racks("AL10 AL11=heavy AL20=a AL21")

@@ -23,6 +23,10 @@ test "a booking that's kept has no row" {
   expect rows("AL10=a,1 AL20=a,1", "AL10=a,1 AL20") == "unbook,AL20,\"a,1\",\n"
 }
 
+test "a pallet that's found in the racks is taken off the dock before it's booked" {
+  expect rows("DOCK=a DOCK=b", "AL10=a") == "unbook,DOCK,a,\nbook,AL10,a,\n"
+}
+
 test "a pallet that waits on the floor is posted after its last move" {
   expect rows("=tall_heavy =a", "AL10=a AL13=tall_heavy")
     == "book,AL10,tall_heavy,3\nbook,AL13,a,2\n"
