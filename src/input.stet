@@ -103,6 +103,11 @@ fn listed_slot(label: Str, slots: Map<SlotId, Slot>) -> SlotId {
   slot
 }
 
+fn listed_place(label: Str, slots: Map<SlotId, Slot>, outside: Set<SlotId>) -> SlotId {
+  place = SlotId(label)
+  if outside.has(place) { place } else { listed_slot(label, slots) }
+}
+
 fn parse_pallet(label: Str) -> PalletId {
   if label.equals_no_case_ascii(empty_word) {
     fail BadInput { message: "a pallet can't be called {empty_word}, which marks an empty slot" }
@@ -134,6 +139,24 @@ pub fn read_slots(text: Str) -> Map<SlotId, Slot> {
   slots
 }
 
+// Reads the names of the places that are outside the racks, such as the dock.
+pub fn read_outside(names: [Text], slots: Map<SlotId, Slot>) -> Set<SlotId> {
+  var outside = Set<SlotId>()
+  for name in names {
+    cell = Cell.read(name) else fail BadInput { message: "--outside can't have control characters" }
+    if cell.text.is_empty() { fail BadInput { message: "--outside can't be blank" } }
+
+    place = SlotId(cell.text)
+    if slots.has(place) {
+      fail BadInput { message: "--outside {place} is in the slots file" }
+    }
+
+    outside.add(place)
+  }
+
+  outside
+}
+
 // Keeps the largest measure that any of a pallet's rows gives, since that's the safe one. Stock
 // systems write 0 for a measure that was never taken, so that doesn't count as one.
 fn add_measures(edit load: Load, row: RecordRow) {
@@ -146,7 +169,11 @@ fn add_measures(edit load: Load, row: RecordRow) {
   if row.weight_kg is some(weight) and weight > (load.weight else 0) { load.weight = weight }
 }
 
-pub fn read_records(text: Str, slots: Map<SlotId, Slot>) -> Map<PalletId, Record> {
+pub fn read_records(
+  text: Str,
+  slots: Map<SlotId, Slot>,
+  outside: Set<SlotId> = Set(),
+) -> Map<PalletId, Record> {
   claim if succeeds {
     every pallet, record in result {
       is_printable(Str(pallet)) and every slot in record.booked { is_printable(Str(slot)) }
@@ -158,7 +185,9 @@ pub fn read_records(text: Str, slots: Map<SlotId, Slot>) -> Map<PalletId, Record
     blank = Record { load: Load { height: none, weight: none }, booked: [] }
     edit record = records.get_or_insert(parse_pallet(row.pallet.text), blank)
     add_measures(edit record.load, row)
-    if not row.slot.text.is_empty() { record.booked.push(listed_slot(row.slot.text, slots)) }
+    if not row.slot.text.is_empty() {
+      record.booked.push(listed_place(row.slot.text, slots, outside))
+    }
   })
 
   for _, edit record in records {
@@ -213,7 +242,11 @@ pub fn read_timed_scan(text: Str, slots: Map<SlotId, Slot>) -> List<TimedReading
 }
 
 // Returns the movements in the order of the file.
-pub fn read_movements(text: Str, slots: Map<SlotId, Slot>) -> List<Movement> {
+pub fn read_movements(
+  text: Str,
+  slots: Map<SlotId, Slot>,
+  outside: Set<SlotId> = Set(),
+) -> List<Movement> {
   claim if succeeds {
     every movement in result {
       is_printable(Str(movement.pallet))
@@ -227,16 +260,16 @@ pub fn read_movements(text: Str, slots: Map<SlotId, Slot>) -> List<Movement> {
     log.push(Movement {
       time: parse_time(row.time.text),
       pallet: parse_pallet(row.pallet.text),
-      from: slot_or_outside(row.from.text, slots),
-      to: slot_or_outside(row.to.text, slots),
+      from: slot_or_outside(row.from.text, slots, outside),
+      to: slot_or_outside(row.to.text, slots, outside),
     })
   })
 
   log
 }
 
-fn slot_or_outside(label: Str, slots: Map<SlotId, Slot>) -> SlotId? {
-  if label.is_empty() { none } else { listed_slot(label, slots) }
+fn slot_or_outside(label: Str, slots: Map<SlotId, Slot>, outside: Set<SlotId>) -> SlotId? {
+  if label.is_empty() or outside.has(SlotId(label)) { none } else { listed_slot(label, slots) }
 }
 
 // All times are on one clock, so it does no harm to take that for UTC.

@@ -339,3 +339,43 @@ test "each reading and movement needs a time, but a row that nobody filled in do
     message: "there's no time column",
   }
 }
+
+fn outside_error(name: Text) -> Text {
+  _ = read_outside(["DOCK", name], two_slots()) catch e { return e.message }
+  "accepted"
+}
+
+test "names outside the racks are read as labels are, and may be repeated" {
+  expect read_outside([" DOCK\t", "\u{a0}DOCK\u{200b}", "dock", "s1", "Lane 1"], two_slots()).keys()
+    == ["DOCK", "dock", "s1", "Lane 1"]
+}
+
+test "a name outside the racks is refused if it's blank, unsafe to print or a slot's" {
+  expect outside_error(each("", " ", "\u{a0}\u{200b}")) == "--outside can't be blank"
+  expect outside_error("A{each("\u{1b}", "\t", "\u{7f}", "\u{9b}", "\u{2028}", "\u{202e}")}1")
+    == "--outside can't have control characters"
+  expect outside_error(each("S2", " S2\u{200b}")) == "--outside S2 is in the slots file"
+}
+
+fn dock() -> Set<SlotId> { read_outside(["DOCK"], two_slots()) }
+
+test "the records may name a place outside the racks, if it was given" {
+  rows = records_header + "P1,DOCK,1,1\nP1,S1,1,1\nP1, DOCK ,1,1\nP2,DOCK,,\n"
+  expect read_records(rows, two_slots(), dock()).map((_, record) => record.booked)
+    == [["DOCK", "S1"], ["DOCK"]]
+  expect read_records(rows + "P3,dock,1,1\n", two_slots(), dock()) fails BadInput {
+    message: "line 6: slot dock isn't in the slots file",
+  }
+}
+
+test "in the log, a place outside the racks is a blank, if it was given" {
+  (from, to) = (each("", "DOCK", "S1"), each("", "DOCK", "S2"))
+  row = "2027-01-06 09:30:00,P1,{from},{to}\n"
+  rows = "time,pallet,from,to\n{row}"
+  expect read_movements(rows, two_slots(), dock()) == log(row.replace("DOCK", ""))
+
+  mistyped = "2027-01-06 09:30:00,P1,{each("dock,DOCK", "DOCK,dock")}\n"
+  expect read_movements(rows + mistyped, two_slots(), dock()) fails BadInput {
+    message: "line 3: slot dock isn't in the slots file",
+  }
+}
