@@ -1,4 +1,4 @@
-// pallets SLOTS RECORDS SCAN [--movements FILE] [--show all|drivers|office|csv]
+// pallets SLOTS RECORDS SCAN [--movements FILE] [--outside NAME]... [--show all|drivers|office|csv]
 //
 // Reads the files and prints a report. It changes no file.
 import cli
@@ -16,6 +16,7 @@ data Options {
   records: cli.File,     // CSV: pallet,slot,height_mm,weight_kg
   scan: cli.File,        // CSV: slot,pallet, with the word EMPTY for an empty slot
   movements: cli.File?,  // CSV: time,pallet,from,to. SCAN then needs a time column
+  outside: List<Text>,   // a place outside the racks, like DOCK, for RECORDS and --movements
   show: View = :all,     // what to print, where csv is the office's work for a stock system
 }
 
@@ -26,6 +27,7 @@ Options is cli.Cli {
   records as "RECORDS",
   scan as "SCAN",
   movements as "--movements FILE",
+  outside as "--outside NAME",
   show as "--show"
 }
 
@@ -46,12 +48,13 @@ fn read_file<T: Owned>(file: cli.File, parse: fn(Str) -> T fails BadInput) -> T 
 
 fn run(options: Options) -> Outcome {
   slots = read_file(options.slots, text => input.read_slots(text))
-  records = read_file(options.records, text => input.read_records(text, slots))
+  outside = input.read_outside(options.outside, slots)
+  records = read_file(options.records, text => input.read_records(text, slots, outside))
   warehouse = Warehouse { slots, records }
 
   work = if options.movements is some(movements) {
     scan = read_file(options.scan, text => input.read_timed_scan(text, warehouse.slots))
-    log = read_file(movements, text => input.read_movements(text, warehouse.slots))
+    log = read_file(movements, text => input.read_movements(text, warehouse.slots, outside))
     plan.make_with_movements(warehouse, scan, log)
   } else {
     plan.make(warehouse, read_file(options.scan, text => input.read_scan(text, warehouse.slots)))

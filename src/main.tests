@@ -94,6 +94,8 @@ fn run_count(
   readings: Str,
   log: Str? = none,
   view: Str = "all",
+  outside: [Str] = [],
+  scan_columns: Str = "slot,pallet,time",
 ) -> CommandResult {
   var slots_file = "slot,aisle,side,bay,level,max_height_mm,max_weight_kg\n"
   for at, limit in limits { slots_file.add("S{at + 1},A,L,{at + 1},1,1900,{limit}\n") }
@@ -102,8 +104,9 @@ fn run_count(
   scenarios.run(main, autostart: false, () => {
     scenarios.write_file("slots", slots_file)
     scenarios.write_file("records", "pallet,slot,height_mm,weight_kg\n{booked}\n")
-    scenarios.write_file("scan", "slot,pallet,time\n{readings}\n")
+    scenarios.write_file("scan", "{scan_columns}\n{readings}\n")
     var command = "slots records scan --show {view}"
+    for name in outside { command.add(" --outside '{name}'") }
     if log is some(rows) {
       scenarios.write_file("log", "time,pallet,from,to\n{rows}\n")
       command.add(" --movements log")
@@ -368,4 +371,252 @@ test "without --movements, a scan's times are ignored" with scenarios {
 
       """,
   }
+}
+
+test "pallets that are booked outside the racks leave nothing to do" with scenarios {
+  result = run_count(
+    limits: [1200, 1200, 1200],
+    booked: """
+      P1,S1,1200,500
+      P2,DOCK,1200,500
+      P3,DOCK,2600,1800
+      P4, STAGE-1 ,,
+      P5,S3,1200,500
+      """,
+    readings: """
+      S1,P1
+      S2,EMPTY
+      """,
+    outside: ["DOCK", "STAGE-1", "QUARANTINE", "DOCK"],
+    scan_columns: "slot,pallet",
+  )
+
+  expect result == CommandResult {
+    exit_code: 0,
+    stdout: """
+      The scan shows what is in 2 of 3 slots.
+      To do: 0 moves, 0 corrections, 0 slots to block, 0 checks.
+
+      """,
+  }
+}
+
+test "a pallet with no room goes to the floor, and a missing one isn't booked at the dock"
+    with scenarios {
+  result = run_count(
+    limits: [600, 600, 600],
+    booked: """
+      P1,S1,1200,900
+      P2,DOCK,1200,500
+      P3,S2,1200,500
+      P4,S3,1200,500
+      P5,DOCK,1200,500
+      """,
+    readings: """
+      S1,P1
+      S2,EMPTY
+      S3,P3
+      """,
+    outside: ["DOCK"],
+    scan_columns: "slot,pallet",
+  )
+
+  expect result == CommandResult {
+    exit_code: 1,
+    stdout: """
+      The scan shows what is in 3 of 3 slots.
+      To do: 1 move, 3 corrections, 0 slots to block, 1 check.
+
+      WHAT HAPPENED
+        Next bay  P3  booked in S2  found in S3
+
+      DRIVERS: make these moves, in this order
+        1.  P1  from S1  to the floor  too heavy (900 kg, limit 600 kg); no free slot is known to hold it
+
+      OFFICE: post these corrections together, after any moves
+        P1  from S1  to no location  once it has been moved
+        P3  from S2  to S3
+        P4  from S3  to no location
+
+      CHECK: go and look
+        Find P4  it was booked in S3
+
+      """,
+  }
+}
+
+test "the CSV has no row for a place outside the racks whose bookings stay" with scenarios {
+  result = run_count(
+    limits: [1200, 1200, 1200],
+    booked: """
+      P1,S1,1200,500
+      P2,DOCK,1200,500
+      P3,STAGE-1,1200,500
+      P4,STAGE-1,1200,500
+      """,
+    readings: """
+      S1,EMPTY
+      S2,P1
+      S3,P9
+      """,
+    view: "csv",
+    outside: [" STAGE-1 ", "DOCK"],
+    scan_columns: "slot,pallet",
+  )
+
+  expect result == CommandResult {
+    exit_code: 1,
+    stdout: """
+      action,slot,pallet,after_move
+      block,S3,,
+      unbook,S1,P1,
+      book,S2,P1,
+
+      """,
+  }
+}
+
+test "movements to and from the dock are judged as those with a blank are" with scenarios {
+  result = run_count(
+    limits: [1200, 1200, 1200, 1200],
+    booked: """
+      P1,STAGE-1,1200,500
+      P2,S2,1200,500
+      P3,DOCK,1200,500
+      P4,S4,1200,500
+      """,
+    readings: """
+      S1,P1,2027-01-06 09:00:00
+      S2,EMPTY,2027-01-06 09:01:00
+      S3,P9,2027-01-06 09:02:00
+      S4,P4,2027-01-06 09:03:00
+      """,
+    log: """
+      2027-01-06 09:20:00,P1,S1,DOCK
+      2027-01-06 09:30:00,P1,DOCK,STAGE-1
+      2027-01-06 09:40:00,P2,DOCK,S2
+      2027-01-06 09:50:00,P3,S3,DOCK
+      """,
+    outside: ["DOCK", "STAGE-1"],
+  )
+
+  expect result == CommandResult {
+    exit_code: 1,
+    stdout: """
+      The scan shows what is in 1 of 4 slots.
+      Movements overtook the scan of 3 slots.
+      To do: 0 moves, 0 corrections, 1 slot to block, 1 check.
+
+      OFFICE: block these slots until they have been checked
+        S3  isn't known to be empty
+
+      CHECK: go and look
+        Rescan S3  it was read as P9 before P3 moved at 2027-01-06 09:50:00
+
+      """,
+  }
+}
+
+test "a mistyped place in the records is refused" with scenarios {
+  result = run_count(
+    limits: [1200, 1200],
+    booked: """
+      P1,S1,1200,500
+      P2,DOCK,1200,500
+      P3,dock,1200,500
+      """,
+    readings: "S1,P1",
+    outside: ["DOCK"],
+    scan_columns: "slot,pallet",
+  )
+
+  expect result == CommandResult {
+    exit_code: 2,
+    stderr: "pallets: records: line 4: slot dock isn't in the slots file\n",
+  }
+}
+
+test "a scan of a place outside the racks is refused" with scenarios {
+  result = run_count(
+    limits: [1200, 1200],
+    booked: """
+      P1,S1,1200,500
+      P2,DOCK,1200,500
+      """,
+    readings: """
+      S1,P1
+      DOCK,P2
+      """,
+    outside: ["DOCK"],
+    scan_columns: "slot,pallet",
+  )
+
+  expect result == CommandResult {
+    exit_code: 2,
+    stderr: "pallets: scan: line 3: slot DOCK isn't in the slots file\n",
+  }
+}
+
+test "a slot can't be given as outside the racks" with scenarios {
+  result = run_count(
+    limits: [1200, 1200],
+    booked: "P1,S1,1200,500",
+    readings: "S1,P1",
+    outside: ["DOCK", "S2"],
+    scan_columns: "slot,pallet",
+  )
+
+  expect result
+    == CommandResult { exit_code: 2, stderr: "pallets: --outside S2 is in the slots file\n" }
+}
+
+test "a place in the log that wasn't given is refused" with scenarios {
+  result = run_count(
+    limits: [1200, 1200],
+    booked: "P1,DOCK,1200,500",
+    readings: "S1,P1,2027-01-06 09:00:00",
+    log: """
+      2027-01-06 09:20:00,P1,S1,STAGE-1
+      2027-01-06 09:30:00,P1,STAGE-1,DOCK
+      """,
+    outside: ["DOCK"],
+  )
+
+  expect result == CommandResult {
+    exit_code: 2,
+    stderr: "pallets: log: line 2: slot STAGE-1 isn't in the slots file\n",
+  }
+}
+
+test "a pallet that's booked at the dock, but found in the racks, is rebooked" with scenarios {
+  result = run_count(
+    limits: [1200, 1200],
+    booked: """
+      P1,DOCK,1200,500
+      P2,DOCK,1200,500
+      """,
+    readings: "S1,P1,",
+    outside: ["DOCK"],
+  )
+
+  expect result == CommandResult {
+    exit_code: 1,
+    stdout: """
+      The scan shows what is in 1 of 2 slots.
+      To do: 0 moves, 1 correction, 0 slots to block, 0 checks.
+
+      WHAT HAPPENED
+        Elsewhere  P1  booked in DOCK  found in S1
+
+      OFFICE: post these corrections together, after any moves
+        P1  from DOCK  to S1
+
+      """,
+  }
+}
+
+test "a blank or unprintable --outside is refused, and isn't printed" with scenarios {
+  (name, problem) = each(("", "can't be blank"), ("A\u{1b}1", "can't have control characters"))
+  expect run_count(limits: [1200], booked: "", readings: "", outside: [name])
+    == CommandResult { exit_code: 2, stderr: "pallets: --outside {problem}\n" }
 }

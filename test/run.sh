@@ -32,6 +32,7 @@ expect_text err 'no such file or folder'
 
 expect_exit 0 "$PROGRAM" --help
 expect_text out usage
+expect_text out '--outside NAME'
 
 # Output that can't be written mustn't pass for a finished report.
 if [ -w /dev/full ]; then
