@@ -48,7 +48,7 @@ fn any_time(edit rng: random.Rng) -> Moment { Moment.from_seconds(rng.below(5)) 
 
 // Plays a count of five slots in which nobody makes a mistake. Each second has one reading or one
 // movement. Pallets arrive, leave, come back, move outside the racks and are put back where they
-// were.
+// were. Some of those that end outside the racks are booked at the dock.
 pub fn faultless_count(seed: u64) -> Count {
   slots: List<SlotId> = ["AL10", "AL11", "AL20", "AR10", "BL10"]
   pallets: List<PalletId> = ["a", "b", "c", "d", "unmeasured"]
@@ -77,7 +77,11 @@ pub fn faultless_count(seed: u64) -> Count {
   rng.shuffle(edit scan)
   rng.shuffle(edit log)
   bookings = standing.map((pallet, slot) => "{slot}={pallet}").join(" ")
-  Count { warehouse: sketch.warehouse("=a {bookings}"), scan, log }
+  at_dock = pallets
+    .filter(pallet => not standing.has(pallet) and rng.below(2) == 0)
+    .map(pallet => "DOCK={pallet}")
+    .join(" ")
+  Count { warehouse: sketch.warehouse("=a {bookings} {at_dock}"), scan, log }
 }
 
 pub fn Count.plan(self) -> Plan { plan.make_with_movements(@warehouse, @scan, @log) }

@@ -1,6 +1,6 @@
 import random
 import unicode
-import ./worlds { Kind, random_world }
+import ./worlds { Kind, outside, random_world }
 
 const slots_header = "slot,aisle,side,bay,level,max_height_mm,max_weight_kg\n"
 const records_header = "pallet,slot,height_mm,weight_kg\n"
@@ -183,7 +183,7 @@ test "a random warehouse that's written to the three files reads back the same" 
 
   slots = read_slots(slots_file)
   expect slots == expected
-  expect read_records(records_file, slots) == world.warehouse.records
+  expect read_records(records_file, slots, Set.of(outside)) == world.warehouse.records
   expect read_scan(scan_file, slots) == world.scan
 }
 

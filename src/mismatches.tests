@@ -1,5 +1,5 @@
 import ./sketch
-import ./worlds { Kind, World, random_world }
+import ./worlds { Kind, World, outside, random_world }
 
 fn explained(bookings: Str, readings: Str) -> List<(Pattern, Text)> {
   explain(sketch.warehouse(bookings), sketch.racks(readings))
@@ -85,6 +85,7 @@ fn World.row_with(self, stray: Stray, strays: [Stray]) -> List<Stray> {
     place = Place { ..@warehouse.slots[stray.found].place, bay }
     here = strays.filter(other => {
       @warehouse.slots[other.found].place == place
+        and not outside.has(other.booked)
         and @offset(other) == @offset(stray)
         and swapped_with(other, strays).is_empty()
     })
@@ -97,6 +98,7 @@ fn World.row_with(self, stray: Stray, strays: [Stray]) -> List<Stray> {
 }
 
 fn World.mismatch_of(self, stray: Stray, strays: [Stray]) -> Mismatch {
+  if outside.has(stray.booked) { return Mismatch { pattern: :elsewhere, strays: [stray] } }
   if swapped_with(stray, strays) is [other] {
     return Mismatch { pattern: :swap, strays: [stray, other].sorted_by(one => one.pallet) }
   }

@@ -5,7 +5,7 @@ import ./counts { faultless_count, random_count }
 import ./plan { Plan }
 import ./racks { Content }
 import ./warehouse { Load, PalletId, Record, SlotId }
-import ./worlds { Kind, World, random_world }
+import ./worlds { Kind, World, outside, random_world }
 
 test "drivers can make every move, and then the racks are safe and agree with the records" (
   seed: u64,
@@ -42,6 +42,39 @@ test "drivers can make every move, and then the racks are safe and agree with th
   next.scan = known.map((slot, content) => (slot, content))
   again = next.plan()
   expect again.moves.is_empty() and again.corrections.is_empty()
+}
+
+test "a booking outside the racks stays, just if it's the only one there of a pallet that's unseen" (
+  seed: u64,
+) {
+  world = random_world(:docked, seed)
+  made = world.plan()
+  seen = world.known().values()
+  for pallet, record in world.warehouse.records {
+    places = record.booked.filter(place => outside.has(place))
+    after = world.booked_after(made, pallet)
+    if places.size == 1 and not seen.has(:pallet(pallet)) {
+      expect after == places and not made.checks.has(:missing(pallet))
+      expect made.corrections.has(pallet) == (record.booked != places)
+    } else {
+      expect after.all(place => not outside.has(place))
+    }
+  }
+}
+
+test "pallets that are only booked outside the racks, and unseen, change nothing in the plan" (
+  seed: u64,
+) {
+  var world = random_world(each(Kind.all), seed)
+  usual = world.plan()
+  for at, record in world.warehouse.records.values() {
+    world.warehouse.records[PalletId("new {at}")] = Record { ..record, booked: [outside[at % 2]] }
+  }
+
+  made = world.plan()
+  expect made.moves == usual.moves and made.corrections == usual.corrections
+  expect made.blocks == usual.blocks and made.checks == usual.checks
+  expect made.mismatches == usual.mismatches
 }
 
 // Tries every way to fill these slots, and returns the fewest of `unsafe` that are left out. Each
@@ -158,7 +191,7 @@ test "a pallet only loses its recorded slot to one that's booked there too, or h
   before = world.known()
   for (pallet, _) in world.moved(made) {
     [home] = world.booked(pallet) else continue
-    if not world.holds(home, pallet) { continue }
+    if outside.has(home) or not world.holds(home, pallet) { continue }
     some(:pallet(taker)) = known.get(home) else continue
     if before.get(home) == :pallet(taker) or world.booked(taker).has(home) { continue }
     expect slots_with(known, :empty).all(spare => not world.holds(spare, taker))

@@ -1,7 +1,7 @@
 import ./plan
 import ./sketch
 import ./warehouse { SlotId }
-import ./worlds { Kind, random_world }
+import ./worlds { Kind, outside, random_world }
 
 fn rows(bookings: Str, readings: Str) -> Text {
   warehouse = sketch.warehouse(bookings)
@@ -50,8 +50,10 @@ test "posted a row at a time, the CSV is safe at each step, and ends as the plan
         expect booked[pallet].has(slot)
         booked[pallet].retain(other => other != slot)
 
-        // The slot may only look empty if it is, or if it's about to get the pallet that's in it.
-        expect booked.any((_, slots) => slots.has(slot))
+        // A slot in the racks may only look empty if it is, or if it's about to get the pallet
+        // that's in it.
+        expect outside.has(slot)
+          or booked.any((_, slots) => slots.has(slot))
           or blocked.has(slot)
           or known.get(slot) == :empty
           or (known.get(slot) is some(:pallet(held)) and world.booked_after(made, held) == [slot])

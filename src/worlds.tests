@@ -12,6 +12,9 @@ pub type Kind =
   | scattered  // 16 slots here and there in three aisles, with the pallets shuffled
   | drifted    // Two whole aisles, with the mistakes that drivers make
   | packed     // 48 slots of many sizes, nearly full, with pallets that fit where they're booked
+  | docked     // As drifted, but with many bookings outside the racks, some right and some wrong
+
+pub const outside: List<SlotId> = ["DOCK", "STAGE"]
 
 pub data World { warehouse: Warehouse, scan: List<Reading> }
 
@@ -27,7 +30,7 @@ pub fn random_world(kind: Kind, seed: u64) -> World {
 
   var booked_in = slots.keys(), standing_in = slots.keys(), scan = List<Reading>()
   rng.shuffle(edit booked_in)
-  if kind is :drifted {
+  if kind is :drifted | :docked {
     standing_in = drift(booked_in, slots, edit rng)
   } else {
     rng.shuffle(edit standing_in)
@@ -61,14 +64,34 @@ pub fn random_world(kind: Kind, seed: u64) -> World {
     if rng.below(40) == 0 { scan.push((slot, content)) }
   }
 
+  if kind is :docked { book_outside(edit records, edit rng) }
+
   World { warehouse: Warehouse { slots, records }, scan }
+}
+
+// Adds pallets that aren't in the racks. Then it books some pallets of both sorts outside the
+// racks, as well as where they were booked, or instead.
+fn book_outside(edit records: Map<PalletId, Record>, edit rng: random.Rng) {
+  for at, record in rng.sample(records.values(), 8) {
+    records[PalletId("O{at}")] = Record {
+      ..record,
+      booked: record.booked.first_items(at % 2) + [outside[rng.below(2)]],
+    }
+  }
+
+  for _, edit record in records {
+    if rng.below(4) > 0 { continue }
+    if rng.below(2) == 0 { record.booked.clear() }
+    record.booked.push_unique(outside[rng.below(2)])
+    rng.shuffle(edit record.booked)
+  }
 }
 
 fn places(kind: Kind, edit rng: random.Rng) -> List<Place> {
   match kind {
     :crowded => grid(aisles: 1, bays: 3, levels: 2).first_items(8)
     :scattered => rng.sample(grid(aisles: 3, bays: 4, levels: 3), 16)
-    :drifted => rng.sample(grid(aisles: 2, bays: 5, levels: 2), 40)
+    :drifted | :docked => rng.sample(grid(aisles: 2, bays: 5, levels: 2), 40)
     :packed => grid(aisles: 2, bays: 4, levels: 3)
   }
 }
@@ -176,6 +199,9 @@ test "the random warehouses have every kind of mismatch, check and move" {
   expect Set.of(mismatches.map(mismatch => mismatch.pattern))
     == Set.of([:swap, :run(1), :run(-1), :wrong_level, :opposite_side, :next_bay, :elsewhere])
   expect mismatches.any(mismatch => mismatch.strays.size > 2)
+
+  expect mismatches.any(mismatch => outside.has(mismatch.strays[0].booked))
+  expect plans.any(made => made.corrections.any((_, correction) => correction.to == outside[0]))
 
   checks = plans.flat_map(made => made.checks)
   expect checks.any(check => check is :conflicting(_, _))
