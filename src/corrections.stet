@@ -11,6 +11,15 @@ pub spec fn was_booked(warehouse: Warehouse, pallet: PalletId, slot: SlotId) -> 
   warehouse.records.get(pallet) is some(record) and record.booked.has(slot)
 }
 
+// The pallet was booked at this place, which is outside the racks, and at no other such.
+pub spec fn is_only_booking_outside(warehouse: Warehouse, pallet: PalletId, place: SlotId) -> Bool {
+  was_booked(warehouse, pallet, place)
+    and not warehouse.slots.has(place)
+    and every other in warehouse.records[pallet].booked {
+      other == place or warehouse.slots.has(other)
+    }
+}
+
 // Whether the records put the pallet in the slot once the corrections have been made.
 pub spec fn ends_booked(
   warehouse: Warehouse,
@@ -77,6 +86,16 @@ pub fn correct(warehouse: Warehouse, racks: Racks) -> Corrections {
     if record.booked is [slot] and not racks.contents.has(slot) and not racks.has_found(pallet) {
       not result.has(pallet)
         or any other: PalletId { other != pallet and was_booked(warehouse, other, slot) }
+    }
+  }
+
+  // A pallet that wasn't found keeps its one booking outside the racks.
+  claim every pallet: PalletId, place: SlotId {
+    if is_only_booking_outside(warehouse, pallet, place)
+        and not racks.contents.has(place)
+        and not racks.has_found(pallet) {
+      ends_booked(warehouse, result, pallet, place)
+        and (warehouse.records[pallet].booked.size > 1 or not result.has(pallet))
     }
   }
 
@@ -166,10 +185,13 @@ spec fn is_only_one_outside(
   pallet: PalletId,
   place: SlotId,
 ) -> Bool {
-  every other: SlotId {
-    (other == place)
-      == (warehouse.is_outside(other) and is_unchecked(warehouse, racks, pallet, other))
-  }
+  is_unchecked(warehouse, racks, pallet, place)
+    and warehouse.is_outside(place)
+    and every other: SlotId {
+      if warehouse.is_outside(other) and is_unchecked(warehouse, racks, pallet, other) {
+        other == place
+      }
+    }
 }
 
 fn unchecked_bookings(warehouse: Warehouse, racks: Racks) -> List<(PalletId, SlotId)> {
@@ -198,12 +220,46 @@ fn trusted_bookings(warehouse: Warehouse, racks: Racks) -> Map<PalletId, SlotId>
   }
 
   bookings = unchecked_bookings(warehouse, racks)
-  only_pallet = undisputed(bookings.map(((pallet, slot)) => (slot, pallet)))
-  var trusted = undisputed(bookings).filter((pallet, slot) => only_pallet.get(slot) == pallet)
+  var trusted = unrivaled(bookings)
 
   // A booking outside the racks may share its place, and outranks an unchecked one in a slot.
-  outside = bookings.filter(((_, place)) => warehouse.is_outside(place))
-  for pallet, place in undisputed(outside) { trusted[pallet] = place }
+  outside = only_ones_outside(bookings, warehouse)
+  for pallet, place in outside {
+    invariant every done: PalletId, slot: SlotId {
+      (trusted.get(done) == slot)
+        == (is_unrivaled(warehouse, racks, done, slot)
+          or (not _rest.has(done) and is_only_one_outside(warehouse, racks, done, slot)))
+    }
+
+    trusted[pallet] = place
+  }
 
   trusted
+}
+
+fn unrivaled(bookings: [(PalletId, SlotId)]) -> Map<PalletId, SlotId> {
+  claim every pallet: PalletId, slot: SlotId {
+    (result.get(pallet) == slot)
+      == (bookings.has((pallet, slot))
+        and every other in bookings { (other.0 == pallet) == (other.1 == slot) })
+  }
+
+  only_pallet = undisputed(bookings.map(((pallet, slot)) => (slot, pallet)))
+  undisputed(bookings).filter((pallet, slot) => only_pallet.get(slot) == pallet)
+}
+
+fn only_ones_outside(
+  bookings: [(PalletId, SlotId)],
+  warehouse: Warehouse,
+) -> Map<PalletId, SlotId> {
+  claim every pallet: PalletId, place: SlotId {
+    (result.get(pallet) == place)
+      == (bookings.has((pallet, place))
+        and warehouse.is_outside(place)
+        and every other in bookings {
+          if other.0 == pallet and warehouse.is_outside(other.1) { other.1 == place }
+        })
+  }
+
+  undisputed(bookings.filter(((_, place)) => warehouse.is_outside(place)))
 }

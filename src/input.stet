@@ -141,6 +141,10 @@ pub fn read_slots(text: Str) -> Map<SlotId, Slot> {
 
 // Reads the names of the places that are outside the racks, such as the dock.
 pub fn read_outside(names: [Text], slots: Map<SlotId, Slot>) -> Set<SlotId> {
+  claim if succeeds {
+    every place in result { is_printable(Str(place)) and not slots.has(place) }
+  }
+
   var outside = Set<SlotId>()
   for name in names {
     cell = Cell.read(name) else fail BadInput { message: "--outside can't have control characters" }
@@ -180,6 +184,13 @@ pub fn read_records(
     }
   }
 
+  // A mistyped place never passes for one that's outside the racks.
+  claim if succeeds {
+    every _, record in result {
+      every place in record.booked { slots.has(place) or outside.has(place) }
+    }
+  }
+
   var records = Map<PalletId, Record>()
   each_row<RecordRow>(text, row => {
     blank = Record { load: Load { height: none, weight: none }, booked: [] }
@@ -205,7 +216,7 @@ spec fn is_printable_reading(reading: Reading) -> Bool {
 // A row with no pallet is a line of the count sheet that nobody filled in, so it's not a reading.
 pub fn read_scan(text: Str, slots: Map<SlotId, Slot>) -> List<Reading> {
   claim if succeeds {
-    every reading in result { is_printable_reading(reading) }
+    every reading in result { is_printable_reading(reading) and slots.has(reading.0) }
   }
 
   var scan = List<Reading>()
@@ -224,7 +235,9 @@ fn parse_content(label: Str) -> Content {
 // Reads the scan as `read_scan` does, but each reading needs a time. Other rows may leave it blank.
 pub fn read_timed_scan(text: Str, slots: Map<SlotId, Slot>) -> List<TimedReading> {
   claim if succeeds {
-    every reading in result { is_printable_reading((reading.slot, reading.content)) }
+    every reading in result {
+      is_printable_reading((reading.slot, reading.content)) and slots.has(reading.slot)
+    }
   }
 
   var scan = List<TimedReading>()

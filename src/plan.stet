@@ -2,7 +2,7 @@
 // proposes is rehearsed here, and the corrections are worked out from how the racks end up.
 import ./blocks
 import ./checks { Check }
-import ./corrections { Corrections, ends_booked, was_booked }
+import ./corrections { Corrections, ends_booked, is_only_booking_outside, was_booked }
 import ./destinations
 import ./mismatches { Mismatch }
 import ./movements { History, Movement, TimedReading }
@@ -210,6 +210,30 @@ pub fn make(warehouse: Warehouse, scan: [Reading], suspects: OvertakenSlots = Ma
         and (every other: SlotId { not shows(scan, other, :pallet(pallet)) })
         and every other: PalletId { other == pallet or not was_booked(warehouse, other, slot) } {
       not result.corrections.has(pallet)
+    }
+  }
+
+  // No driver is sent to a place outside the racks, and none is newly booked or blocked.
+  claim every place: SlotId {
+    if not warehouse.slots.has(place) {
+      (every move in result.moves { move.to != :slot(place) })
+        and not result.blocks.has(place)
+        and every pallet: PalletId {
+          if ends_booked(warehouse, result.corrections, pallet, place) {
+            was_booked(warehouse, pallet, place)
+          }
+        }
+    }
+  }
+
+  // A pallet that isn't found in the racks keeps its one booking outside them, however many others
+  // share the place. If it has no other booking, it needs no correction.
+  claim every pallet: PalletId, place: SlotId {
+    if is_only_booking_outside(warehouse, pallet, place)
+        and not was_scanned(scan, place)
+        and every slot: SlotId { not shows(scan, slot, :pallet(pallet)) } {
+      ends_booked(warehouse, result.corrections, pallet, place)
+        and (warehouse.records[pallet].booked.size > 1 or not result.corrections.has(pallet))
     }
   }
 
