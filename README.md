@@ -78,6 +78,27 @@ so the wrong pallet may have gone. NOTES.md has the exact rules.
 Unlogged movements and clock changes can't be allowed for. The scanners and the stock system have to
 be on one clock, which mustn't be changed during the count, as for summer time.
 
+## The dock and the staging lanes
+Give `--outside NAME` once for each place that's outside the racks, and the records and the log may
+then name it. It works with every view, with or without `--movements`.
+
+    tmp/pallets slots.csv records.csv scan.csv --outside DOCK --outside STAGE-1
+
+Such a place holds any number of pallets, of any size, measured or not. The count doesn't cover it, so
+a pallet that's booked there isn't missing, and the place is never blocked, listed for scanning or
+counted as a slot. No driver is sent there, and no pallet is newly booked there. The scan may not name
+it.
+
+Bookings there are left be, with two exceptions:
+- If the scan finds the pallet in the racks, it's misplaced like any other. It loses the booking, so
+  the CSV may have a row such as `unbook,DOCK,P2,`.
+- No pallet keeps two locations. One that isn't found, and is booked in a slot too, keeps just the
+  booking outside. One that's booked at two places outside keeps neither, and has to be found.
+
+Names are read and compared as slot labels are, so `dock` isn't `DOCK`, and a place that's neither
+given nor in the slots file is a bad row. A name that's blank, has a control character or is in the
+slots file stops the run with exit code 2.
+
 ## The files
 They are comma-separated UTF-8 with a header row. Columns may be in any order, and others are ignored,
 but no two may have the same name.
@@ -85,9 +106,9 @@ but no two may have the same name.
 | File | Columns | |
 |-|-|-|
 | SLOTS | `slot,aisle,side,bay,level,max_height_mm,max_weight_kg` | `side` is L or R. `bay` counts pallet positions along the aisle by ones, and equal numbers face each other. List the aisles in the order that they stand. A limit of 0 holds nothing. |
-| RECORDS | `pallet,slot,height_mm,weight_kg` | A blank slot is no location. A blank or 0 measure is unknown. |
+| RECORDS | `pallet,slot,height_mm,weight_kg` | A blank slot is no location, and the slot may be an `--outside` place. A blank or 0 measure is unknown. |
 | SCAN | `slot,pallet` | Write `EMPTY` for an empty slot. A slot that's left out, or has a blank pallet, wasn't scanned. With `--movements`, each reading needs a `time` too. |
-| `--movements` | `time,pallet,from,to` | A blank `from` or `to` is outside the racks. Rows may be in any order, and equal times go by the file's. The pallet needn't be in the records. |
+| `--movements` | `time,pallet,from,to` | A `from` or `to` that's blank or an `--outside` place is outside the racks. Rows may be in any order, and equal times go by the file's. The pallet needn't be in the records. |
 
 Times are written exactly like `2027-01-06 09:30:00`, or with `T` for the space.
 
@@ -95,7 +116,10 @@ An export that's cut short can't be detected: a last row that's cut from 900 kg 
 pallet.
 
 ## How sure it is
-**Proved,** of reading the files: no label that's read holds a character that's unsafe to print.
+**Proved,** of reading the files and `--outside`:
+- No label that's read holds a character that's unsafe to print.
+- Each booking that's read is in a listed slot or at an `--outside` place, no such place is a listed
+  slot, and each reading is of a listed slot. That other rows stop the run is only tested.
 
 The other proofs start from the files' contents once they've been read, and stop at the plan, before
 it's printed. They take the scan to be true, and any change since a reading to be in the log.
@@ -108,7 +132,10 @@ readings that remain.
 - A pallet only gets a new booking in the scanned slot where it stands after the moves, and only if
   its height and weight are both known and within that slot's limits.
 - After the corrections, no pallet has two locations and no slot has two pallets, even if the records
-  began that way.
+  began that way. Pallets may share a place outside the racks.
+- No driver is sent to a place outside the racks, and no such place is blocked or gets a new booking.
+- A pallet that's booked at just one such place, and isn't found in the racks, keeps that booking. If
+  it has no other, it gets no correction. That it gets no check is only tested.
 - A slot is blocked just if it was booked, read or found suspect, isn't known to be empty, and ends
   with no booking. So an unscanned slot that had a booking still has one afterward, or is blocked.
   The booking itself is kept, unless its pallet was found elsewhere, or the slot or the pallet was
@@ -155,7 +182,10 @@ code 101 and no report, and it's only tested that this never happens.
 - Which slots are suspect, their checks and the count of overtaken slots, against a plain model.
 - That a count in which nobody makes a mistake leaves nothing to do, by playing such counts at random.
   test/movements.py plays one of 100,000 slots.
-- Reading the log and the times, by examples.
+- That a pallet whose one booking is outside the racks, and that isn't found, changes nothing in the
+  plan, and that one that's booked at two such places keeps neither. test/outside.py tries 100,000
+  bookings outside the racks.
+- Reading the log, the times and the names after `--outside`, by examples.
 - Reading the other files, by writing warehouses out and reading them back, and by padding their
   labels with spaces and invisible characters.
 - Printing the plan, by reading the moves, corrections and blocks back, and posting the CSV a row at
