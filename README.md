@@ -118,59 +118,65 @@ pallet.
 ## How sure it is
 **Proved,** of reading the files and `--outside`:
 - No label that's read holds a character that's unsafe to print.
-- Each booking that's read is in a listed slot or at an `--outside` place, no such place is a listed
-  slot, and each reading is of a listed slot. That other rows stop the run is only tested.
+- Each reading is of a slot in the slots file. Each booking is in such a slot or at an `--outside`
+  place, and no name is both. That a row with any other name stops the run is only tested.
 
-The other proofs start from the files' contents once they've been read, and stop at the plan, before
-it's printed. They take the scan to be true, and any change since a reading to be in the log.
+The other proofs start once the files have been read, and stop at the plan: the moves, corrections and
+blocks. That each row and measure is read rightly, and the printed report and exit code, are only
+tested. The proofs take the scan to be true, and any change since a reading to be in the log.
 
-**Proved,** of the whole plan (`make` in src/plan.stet). With `--movements`, the scan here is the
-readings that remain.
-- The racks that the plan works from are exactly the scan after the plan's moves. Every reading that
-  no other contradicts is used, and nothing else is. So a slot only counts as empty if it was read
-  that way and no other, or a move has emptied it.
+Below, a pallet is *found* if it was read in a slot, and no other reading contradicts that.
+
+**Proved,** of the plan (`make` in src/plan.stet):
+- The plan uses every reading that no other contradicts, and no others. So a slot only counts as empty
+  if every reading of it says so, or a move has emptied it.
 - A pallet only gets a new booking in the scanned slot where it stands after the moves, and only if
   its height and weight are both known and within that slot's limits.
+- A pallet that's found is booked where it stands after the moves, if that slot can hold it. It gets
+  no correction if that was already its only booking.
 - After the corrections, no pallet has two locations and no slot has two pallets, even if the records
   began that way. Pallets may share a place outside the racks.
-- No driver is sent to a place outside the racks, and no such place is blocked or gets a new booking.
-- A pallet that's booked at just one such place, and isn't found in the racks, keeps that booking. If
-  it has no other, it gets no correction. That it gets no check is only tested.
-- A slot is blocked just if it was booked, read or found suspect, isn't known to be empty, and ends
-  with no booking. So an unscanned slot that had a booking still has one afterward, or is blocked.
-  The booking itself is kept, unless its pallet was found elsewhere, or the slot or the pallet was
-  booked twice. A slot is suspect if its movement doesn't fit its reading, and finding those is only
-  tested.
 - No booking is left that disagrees with what's known to be in the racks or on the floor after the
-  moves. Each pallet that's known to stand in a slot that can hold it is booked there, and a pallet
-  that stands in its one recorded slot gets no correction.
+  moves.
+- A slot that wasn't scanned keeps its booking, unless its pallet was found elsewhere, or the slot or
+  the pallet was booked twice.
+- A slot that ends with no booking, and isn't known to be empty, is blocked if it was booked or read,
+  or if its movement doesn't fit its reading. No other slot is blocked.
+- No place outside the racks is blocked or gets a new booking.
+- A pallet that's booked at just one place outside the racks, and isn't found, keeps that booking. If
+  it has no other, it gets no correction. That it gets no check is only tested.
 
 **Proved,** with `--movements` (`sift` in src/sifting.stet, and `make_with_movements` in src/plan.stet):
-- The readings that remain are just the current ones, and the overtaken ones that disagree with a
-  current one taken no later than the first movement to overtake them.
-- An overtaken reading is never believed, even if it's kept.
-- A driver is only sent to or from a slot that has a current reading, and for a pallet that has one.
-  This rests on the rehearsal below.
-- A pallet only gets a new booking where a current reading has it, or where a driver takes it. A
-  pallet's one booking isn't touched without a current reading of it or its slot, unless the slot is
-  booked twice.
+- Every current reading remains. An overtaken one is set aside, unless it disagrees with a current
+  one that was taken no later than the movement that overtook it.
+- An overtaken reading is never taken as what a slot holds, even if it remains.
+- A pallet only gets a new booking where a current reading has it, or where a driver takes it.
+- A pallet's only booking is left alone if neither the pallet nor its slot has a current reading,
+  unless the slot is booked twice.
+
+With `--movements`, the other rules about the plan are about the readings that remain. It's only
+tested that the plan is made from all of those, and is passed on unchanged.
 
 **Proved of one step,** while the code around it is only tested:
-- Of the slots that the search holds to be free, it picks a recorded one that can hold the pallet, and
-  otherwise the nearest that can, by aisle, bay, level and side. Which slots are free, and which
-  pallet picks first, are only tested.
-- The search rounds a pallet's measures up to a list of sizes of slot, and that never changes which of
-  those sizes can hold it. That it's given the right measures and sizes is only tested.
-- Adding a row of the records to a pallet keeps the larger of each measure, and never makes 0 one.
+- Given the free slots, a pallet that has to move picks its recorded one if that can hold it, and
+  otherwise the nearest that can, by aisle, bay, level and side. Which slots are free, which pallet
+  picks first, and where one goes when no free slot will do, are only tested.
+- The search for a slot rounds a pallet's measures up to save time. That never changes which of the
+  sizes of slot that it's given can hold the pallet.
+- If a pallet has several rows in the records, the larger of each measure is kept. A 0 doesn't count
+  as a measure.
 
 **Checked on every run,** by rehearsing the moves before anything is printed. It's proved that a plan
 that gets through the rehearsal keeps these rules. One that didn't would stop the command with exit
 code 101 and no report, and it's only tested that this never happens.
 - Each move takes a pallet from where it is by then, to the floor or to a scanned slot that's empty by
-  then and can hold it.
-- No pallet that was found is left in a slot that it's known to be too much for.
-- A pallet is only moved if it's too much for its slot, or fits a slot that it isn't booked in. So no
-  driver is sent for one that's safe in its recorded slot, and it keeps that booking.
+  then and can hold it. So no driver is sent to a place outside the racks.
+- With `--movements`, a driver is only sent to or from a slot that has a current reading, and for a
+  pallet that has one.
+- No pallet that's found is left in a slot whose limits its recorded height or weight is over. A
+  measure that isn't in the records is never taken to be over a limit, even a limit of 0.
+- A pallet is only moved if it's over its slot's limits, or stands safely in a slot where it isn't
+  booked. So one that's safe in its recorded slot stays there, and keeps that booking.
 
 **Only tested,** by examples and on random warehouses of up to 48 slots in up to three aisles:
 - The choice of moves. As few pallets as possible are left on the floor, by comparison with an
@@ -179,7 +185,8 @@ code 101 and no report, and it's only tested that this never happens.
   and only a ring costs an extra move. If each moved pallet has one recorded slot, and all could be in
   theirs, they are. The list of moves isn't always the shortest possible.
 - The name of each mismatch, and the list of checks, against plain models.
-- Which slots are suspect, their checks and the count of overtaken slots, against a plain model.
+- Which movements don't fit their readings, the checks for those, and the count of overtaken slots,
+  against a plain model.
 - That a count in which nobody makes a mistake leaves nothing to do, by playing such counts at random.
   test/movements.py plays one of 100,000 slots.
 - That a pallet whose one booking is outside the racks, and that isn't found, changes nothing in the
