@@ -1,13 +1,7 @@
 # Notes
 
 ## Open questions
-The ticket for `--outside` says to leave the bookings at those places be. In two cases that would
-break a rule that must always hold, so the rule wins. Is each handled as the office would want?
-- **A pallet is booked outside the racks, but the scan finds it in a slot.** Rule 6 means that the
-  booking has to go, so the pallet is treated like any other that's misplaced.
-- **A pallet is booked outside the racks, and somewhere else too.** Rule 3 leaves it one booking at
-  most. Unless the scan finds it, it keeps the outside one, even against a slot that wasn't scanned.
-  If it has two outside, nothing says which is right, so it keeps none and has to be found.
+None.
 
 ## Rules that must always hold
 With `--movements`, rules 1 to 7 hold of the readings that remain once some are set aside.
