@@ -620,3 +620,103 @@ test "a blank or unprintable --outside is refused, and isn't printed" with scena
   expect run_count(limits: [1200], booked: "", readings: "", outside: [name])
     == CommandResult { exit_code: 2, stderr: "pallets: --outside {problem}\n" }
 }
+
+// Runs the command on the files `slots`, `records` and `scan`, and any `logs`, given their rows.
+fn run_on(
+  slot_rows: Str,
+  booked: Str,
+  readings: Str,
+  options: Str = "",
+  logs: [(Str, Str)] = [],
+) -> CommandResult {
+  scan_columns = if logs.is_empty() { "slot,pallet" } else { "slot,pallet,time" }
+  var result = CommandResult {}
+  scenarios.run(main, autostart: false, () => {
+    slot_columns = "slot,aisle,side,bay,level,max_height_mm,max_weight_kg"
+    scenarios.write_file("slots", "{slot_columns}\n{slot_rows}\n")
+    scenarios.write_file("records", "pallet,slot,height_mm,weight_kg\n{booked}\n")
+    scenarios.write_file("scan", "{scan_columns}\n{readings}\n")
+    for (name, rows) in logs { scenarios.write_file(name, "time,pallet,from,to\n{rows}\n") }
+    result = run_command("slots records scan {options}")
+  })
+
+  result
+}
+
+test "a pallet with no measures comes out of a closed slot" with scenarios {
+  result = run_on(
+    slot_rows: "S1,A,L,1,1,0,0\nS2,A,L,2,1,1900,1200",
+    booked: "P1,S1,,",
+    readings: "S1,P1\nS2,EMPTY",
+  )
+
+  expect result == CommandResult {
+    exit_code: 1,
+    stdout: """
+      The scan shows what is in 2 of 2 slots.
+      To do: 1 move, 1 correction, 0 slots to block, 1 check.
+
+      DRIVERS: make these moves, in this order
+        1.  P1  from S1  to the floor  too much for a closed slot; no free slot is known to hold it
+
+      OFFICE: post these corrections together, after any moves
+        P1  from S1  to no location  once it has been moved
+
+      CHECK: go and look
+        Measure P1  it goes to the floor, and can't be given a slot until then
+
+      """,
+  }
+}
+
+test "either limit closes a slot, scanned or not, but an unrecorded pallet stays" with scenarios {
+  result = run_on(
+    slot_rows: """
+      S1,A,L,1,1,1900,0
+      S2,A,L,2,1,0,0
+      S3,A,L,3,1,0,1200
+      S4,A,L,4,1,1900,1200
+      S5,A,L,5,1,0,0
+      """,
+    booked: """
+      P1,S1,1200,
+      P2,S4,,900
+      P3,S3,,500
+      """,
+    readings: """
+      S1,P1
+      S2,P2
+      S4,EMPTY
+      S5,P9
+      """,
+  )
+
+  expect result == CommandResult {
+    exit_code: 1,
+    stdout: """
+      The scan shows what is in 4 of 5 slots.
+      To do: 2 moves, 2 corrections, 1 slot to block, 4 checks.
+
+      WHAT HAPPENED
+        Elsewhere  P2  booked in S4  found in S2
+
+      DRIVERS: make these moves, in this order
+        1.  P1  from S1  to the floor  too much for a closed slot; no free slot is known to hold it
+        2.  P2  from S2  to the floor  too heavy (900 kg, limit 0 kg); no free slot is known to hold it
+
+      OFFICE: block these slots until they have been checked
+        S5  holds P9, which can't be booked yet
+
+      OFFICE: post these corrections together, after any moves
+        P1  from S1  to no location  once it has been moved
+        P2  from S4  to no location  once it has been moved
+
+      CHECK: go and look
+        Scan S3      P3 is booked here, and is too much for a closed slot
+        Identify P9  it's in S5, but not in the records
+        Measure P1   it goes to the floor, and can't be given a slot until then
+        Measure P2   it goes to the floor, and can't be given a slot until then
+
+      """,
+  }
+}
