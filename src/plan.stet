@@ -130,6 +130,21 @@ pub fn make(warehouse: Warehouse, scan: [Reading], suspects: OvertakenSlots = Ma
     }
   }
 
+  // No pallet that's on record is sent to, left in or booked into a slot with a limit of 0. Only
+  // one that wasn't found may keep a booking there.
+  claim every id, slot in warehouse.slots {
+    if slot.limits.height == 0 or slot.limits.weight == 0 {
+      (every move in result.moves { move.to != :slot(id) })
+        and every pallet, _ in warehouse.records {
+          not holds_after(scan, result.moves, id, :pallet(pallet))
+            and if ends_booked(warehouse, result.corrections, pallet, id) {
+              was_booked(warehouse, pallet, id)
+                and every other: SlotId { not shows(scan, other, :pallet(pallet)) }
+            }
+        }
+    }
+  }
+
   // A pallet is only rebooked where it stands after the moves, and only if that slot can hold it.
   claim every pallet: PalletId, slot: SlotId {
     if ends_booked(warehouse, result.corrections, pallet, slot)

@@ -98,6 +98,8 @@ test "each move is printed in order, with its true reason" (seed: u64) {
     limits = world.warehouse.slots[slot].limits
     expect row.contains("too tall") == ((load.height else 0) > limits.height)
     expect row.contains("too heavy") == ((load.weight else 0) > limits.weight)
+    expect row.contains("too much for a closed slot")
+      == (world.is_too_much(slot, move.pallet) and not row.contains(", limit "))
     expect row.contains("makes room") == world.holds(slot, move.pallet)
   }
 }

@@ -13,6 +13,7 @@ pub type Kind =
   | drifted    // Two whole aisles, with the mistakes that drivers make
   | packed     // 48 slots of many sizes, nearly full, with pallets that fit where they're booked
   | docked     // As drifted, but with many bookings outside the racks, some right and some wrong
+  | damaged    // As scattered, but some slots are closed, and more measures are unknown
 
 pub const outside: List<SlotId> = ["DOCK", "STAGE"]
 
@@ -64,9 +65,23 @@ pub fn random_world(kind: Kind, seed: u64) -> World {
     if rng.below(40) == 0 { scan.push((slot, content)) }
   }
 
-  if kind is :docked { book_outside(edit records, edit rng) }
+  var warehouse = Warehouse { slots, records }
+  if kind is :docked { book_outside(edit warehouse.records, edit rng) }
+  if kind is :damaged { damage(edit warehouse, edit rng) }
 
-  World { warehouse: Warehouse { slots, records }, scan }
+  World { warehouse, scan }
+}
+
+fn damage(edit warehouse: Warehouse, edit rng: random.Rng) {
+  for _, edit slot in warehouse.slots {
+    if rng.below(5) == 0 { slot.limits.height = 0 }
+    if rng.below(5) == 0 { slot.limits.weight = 0 }
+  }
+
+  for _, edit record in warehouse.records {
+    if rng.below(4) == 0 { record.load.height = none }
+    if rng.below(4) == 0 { record.load.weight = none }
+  }
 }
 
 // Adds pallets that aren't in the racks. Then it books some pallets of both sorts outside the
@@ -90,7 +105,7 @@ fn book_outside(edit records: Map<PalletId, Record>, edit rng: random.Rng) {
 fn places(kind: Kind, edit rng: random.Rng) -> List<Place> {
   match kind {
     :crowded => grid(aisles: 1, bays: 3, levels: 2).first_items(8)
-    :scattered => rng.sample(grid(aisles: 3, bays: 4, levels: 3), 16)
+    :scattered | :damaged => rng.sample(grid(aisles: 3, bays: 4, levels: 3), 16)
     :drifted | :docked => rng.sample(grid(aisles: 2, bays: 5, levels: 2), 40)
     :packed => grid(aisles: 2, bays: 4, levels: 3)
   }
@@ -148,6 +163,7 @@ pub fn World.holds(self, slot: SlotId, pallet: PalletId) -> Bool {
 pub fn World.is_too_much(self, slot: SlotId, pallet: PalletId) -> Bool {
   limits = @warehouse.slots[slot].limits
   load = (@warehouse.records.get(pallet) else return false).load
+  if limits.height == 0 or limits.weight == 0 { return true }
   (load.height else 0) > limits.height or (load.weight else 0) > limits.weight
 }
 
