@@ -10,7 +10,7 @@ With `--movements`, rules 1 to 7 hold of the readings that remain once some are 
 2. A slot that wasn't scanned is never treated as empty.
 3. After the corrections, no pallet has two locations and no slot has two pallets.
 4. A driver is never sent to a slot that's still full, or for a pallet that isn't there.
-5. No pallet is left standing in a slot that it's known to be too tall or too heavy for.
+5. No pallet is left standing in a slot that it's known to be too much for.
 6. After the moves and the corrections, no record disagrees with what's known to be in the racks.
 7. A pallet that's safe in its recorded slot is left alone, and so is its record.
 8. No move or correction takes an overtaken reading as true. A driver is only sent to or from a slot
@@ -23,11 +23,14 @@ With `--movements`, rules 1 to 7 hold of the readings that remain once some are 
     with no room goes to the floor.
 12. A place that's neither in the slots file nor given by `--outside` stops the run, with its file
     and line.
+13. No recorded pallet that the scan finds is left in, booked into or sent to a slot with a limit of 0.
 
 ## Other rules
 - "Safely hold" covers only the slot's own height and weight limits, and a pallet that's exactly at a
   limit fits. So the height limit has to allow for lifting clearance already. The total load on a
   beam or a bay isn't checked.
+- A slot with either limit at 0 is closed, and every recorded pallet is too much for it, measured or
+  not. Where no known measure is over a limit, the reason given is `too much for a closed slot`.
 - A pallet that isn't where it's recorded, and wasn't seen anywhere else, stays in the records with no
   location, and someone is asked to look for it. It's never written off.
 - If the records book a slot or a pallet twice, and the scan can't say which is right, none of those
@@ -46,8 +49,10 @@ With `--movements`, rules 1 to 7 hold of the readings that remain once some are 
 - Pallets that block each other, as in a swap, cost one more move: one waits on the floor.
 - A misplaced pallet with an unknown measure is neither moved nor rebooked. It loses its old booking,
   its slot is blocked, and someone is asked to measure it. If its known measure is already too much
-  for the slot, it goes to the floor instead of blocking the slot, and still has to be measured.
-- A pallet that isn't in the records is neither moved nor booked, and its slot is blocked.
+  for the slot, or the slot is closed, it goes to the floor instead of blocking the slot, and still
+  has to be measured.
+- A pallet that isn't in the records is neither moved nor booked, even out of a closed slot, and its
+  slot is blocked.
 - If a slot is read in two ways, or a pallet in two slots, those slots count as unscanned, and someone
   is asked to rescan them. The last reading doesn't win. Repeating a reading does no harm.
 - A slot that has neither a booking nor a reading is left alone: it isn't used, blocked or listed.

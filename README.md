@@ -105,7 +105,7 @@ but no two may have the same name.
 
 | File | Columns | |
 |-|-|-|
-| SLOTS | `slot,aisle,side,bay,level,max_height_mm,max_weight_kg` | `side` is L or R. `bay` counts pallet positions along the aisle by ones, and equal numbers face each other. List the aisles in the order that they stand. A limit of 0 holds nothing. |
+| SLOTS | `slot,aisle,side,bay,level,max_height_mm,max_weight_kg` | `side` is L or R. `bay` counts pallet positions along the aisle by ones, and equal numbers face each other. List the aisles in the order that they stand. A limit of 0 closes the slot: every recorded pallet has to come out, measured or not. |
 | RECORDS | `pallet,slot,height_mm,weight_kg` | A blank slot is no location, and the slot may be an `--outside` place. A blank or 0 measure is unknown. |
 | SCAN | `slot,pallet` | Write `EMPTY` for an empty slot. A slot that's left out, or has a blank pallet, wasn't scanned. With `--movements`, each reading needs a `time` too. |
 | `--movements` | `time,pallet,from,to` | A `from` or `to` that's blank or an `--outside` place is outside the racks. Rows may be in any order, and equal times go by the file's. The pallet needn't be in the records. |
@@ -173,9 +173,10 @@ code 101 and no report, and it's only tested that this never happens.
   then and can hold it. So no driver is sent to a place outside the racks.
 - With `--movements`, a driver is only sent to or from a slot that has a current reading, and for a
   pallet that has one.
-- No pallet that's found is left in a slot whose limits its recorded height or weight is over. A
-  measure that isn't in the records is never taken to be over a limit, even a limit of 0.
-- A pallet is only moved if it's over its slot's limits, or stands safely in a slot where it isn't
+- No pallet that's found is left in a slot whose limits its recorded height or weight is over.
+- No recorded pallet that's found is left in, booked into or sent to a slot with a limit of 0,
+  measured or not.
+- A pallet is only moved if it's too much for its slot, or stands safely in a slot where it isn't
   booked. So one that's safe in its recorded slot stays there, and keeps that booking.
 
 **Only tested,** by examples and on random warehouses of up to 48 slots in up to three aisles:

@@ -135,7 +135,7 @@ fn reason_to_move(move: Move, warehouse: Warehouse, plan: Plan) -> Text {
   "{reason}; no free slot is known to hold it"
 }
 
-// Says which of the slot's limits the pallet is over.
+// Says why the pallet is too much for the slot. If no known measure is over a limit, it's closed.
 fn excess(pallet: PalletId, slot: SlotId, warehouse: Warehouse) -> Text {
   load = warehouse.record(pallet).load
   limits = warehouse.slot(slot).limits
@@ -148,7 +148,7 @@ fn excess(pallet: PalletId, slot: SlotId, warehouse: Warehouse) -> Text {
     parts.push("too tall ({height} mm, limit {limits.height} mm)")
   }
 
-  parts.join(" and ")
+  if parts.is_empty() { "too much for a closed slot" } else { parts.join(" and ") }
 }
 
 fn kilograms(weight: Kilograms) -> Text { "{weight.text().without_trailing_zeros()} kg" }

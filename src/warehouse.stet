@@ -24,17 +24,23 @@ pub data Record { load: Load, booked: List<SlotId> }
 
 pub data Warehouse { slots: Map<SlotId, Slot>, records: Map<PalletId, Record> }
 
-// A load that hasn't been measured neither fits nor exceeds a slot's limits.
+// A damaged slot is closed by giving it a limit of 0. It then holds nothing.
+fn Limits.is_closed(self) -> Bool { @height == 0 or @weight == 0 }
+
+// A load that hasn't been measured neither fits nor exceeds the limits of a slot that's open.
 pub fn Load.fits(self, limits: Limits) -> Bool {
   claim result == (@height is not none and @weight is not none and not @exceeds(limits))
 
-  @height is some(height)
+  not limits.is_closed()
+    and @height is some(height)
     and @weight is some(weight)
     and height <= limits.height
     and weight <= limits.weight
 }
 
-pub fn Load.exceeds(self, limits: Limits) -> Bool { @is_too_tall(limits) or @is_too_heavy(limits) }
+pub fn Load.exceeds(self, limits: Limits) -> Bool {
+  limits.is_closed() or @is_too_tall(limits) or @is_too_heavy(limits)
+}
 
 pub fn Load.is_too_tall(self, limits: Limits) -> Bool {
   @height is some(height) and height > limits.height
@@ -48,6 +54,8 @@ pub fn Load.is_too_heavy(self, limits: Limits) -> Bool {
 pub fn Warehouse.can_hold(self, slot: SlotId, pallet: PalletId) -> Bool {
   claim result
     == (@slots.get(slot) is some(rack)
+      and rack.limits.height > 0
+      and rack.limits.weight > 0
       and @records.get(pallet) is some(record)
       and record.load.height is some(height)
       and height <= rack.limits.height
@@ -59,12 +67,14 @@ pub fn Warehouse.can_hold(self, slot: SlotId, pallet: PalletId) -> Bool {
     and record.load.fits(rack.limits)
 }
 
-// Returns true only if the pallet is known to be too tall or too heavy for the slot.
+// Returns true only if the pallet is on record, and is known to be too much for the slot.
 pub fn Warehouse.is_overloaded(self, slot: SlotId, pallet: PalletId) -> Bool {
   claim result
     == (@slots.get(slot) is some(rack)
       and @records.get(pallet) is some(record)
-      and ((record.load.height is some(height) and height > rack.limits.height)
+      and (rack.limits.height == 0
+        or rack.limits.weight == 0
+        or (record.load.height is some(height) and height > rack.limits.height)
         or (record.load.weight is some(weight) and weight > rack.limits.weight)))
 
   @slots.get(slot) is some(rack)

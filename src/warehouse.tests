@@ -19,3 +19,13 @@ test "one measure is enough to show that a pallet is too much" {
   expect Load { height: none, weight: 900 }.exceeds(limits)
   expect Load { height: 1600, weight: none }.exceeds(limits)
 }
+
+test "any pallet is too much for a slot with either limit at 0" {
+  closed = each(Limits { ..limits, height: 0 }, Limits { ..limits, weight: 0 })
+  for height in [none, some(1)] {
+    for weight in [none, some(Kilograms(1))] {
+      load = Load { height, weight }
+      expect load.exceeds(closed) and not load.fits(closed)
+    }
+  }
+}
