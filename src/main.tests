@@ -720,3 +720,15 @@ test "either limit closes a slot, scanned or not, but an unrecorded pallet stays
       """,
   }
 }
+
+test "a second log is refused, and not used in place of the first" with scenarios {
+  result = run_on(
+    slot_rows: "S1,A,L,1,1,1900,1200\nS2,A,L,2,1,1900,1200\nS3,A,L,3,1,1900,1200",
+    booked: "P1,S2,1200,500",
+    readings: "S3,P1,2027-01-06 09:00:00",
+    options: "--movements a.csv --movements b.csv",
+    logs: [("a.csv", "2027-01-06 09:10:00,P1,S3,S2"), ("b.csv", "2027-01-06 09:20:00,P2,S1,")],
+  )
+
+  expect result.exit_code == 2 and result.stdout == "" and result.stderr.contains("--movements")
+}
