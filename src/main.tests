@@ -1,4 +1,5 @@
 // These tests run the real main on a simulated machine.
+import random
 import server/scenarios { CommandResult, run_command, start_command }
 
 const slots: [u8] = embed "../example/slots.csv"
@@ -731,4 +732,37 @@ test "a second log is refused, and not used in place of the first" with scenario
   )
 
   expect result.exit_code == 2 and result.stdout == "" and result.stderr.contains("--movements")
+}
+
+const log_options: List<Text> = ["--movements a.csv", "--movements=a.csv", "--movements b.csv"]
+const other_options: List<Text> = ["--outside DOCK", "--show csv", "--show drivers", "--show=all"]
+
+test "of any mix of options, just those with more than one log are refused" (seed: u64)
+    with scenarios {
+  var rng = random.new(seed)
+  log_count = rng.below(4)
+  var options = List.filled_by(log_count, _ => log_options[rng.below(log_options.size)])
+  for _ in 0..rng.below(4) { options.push(other_options[rng.below(other_options.size)]) }
+  rng.shuffle(edit options)
+
+  result = run_on(
+    slot_rows: "S1,A,L,1,1,1900,1200",
+    booked: "P1,S1,1200,500",
+    readings: "S1,P1,2027-01-06 09:00:00",
+    options: options.join(" "),
+    logs: [("a.csv", ""), ("b.csv", "")],
+  )
+
+  if log_count > 1 {
+    expect result.exit_code == 2 and result.stdout == "" and result.stderr.contains("--movements")
+  } else {
+    expect result.exit_code == 0 and result.stdout != "" and result.stderr == ""
+  }
+}
+
+test "of several views, the last is shown" with scenarios {
+  with_example(() => {
+    expect run_command("slots records scan --show drivers --show csv")
+      == run_command("slots records scan --show csv")
+  })
 }
