@@ -52,7 +52,8 @@ It's 141 if the output's reader went away, as with `| head`.
 ## Counting while the drivers work
 A count takes hours. Give the command the stock system's log of movements, and a scan with times, so
 that pallets that were properly moved meanwhile don't show as misplaced. The records have to include
-those movements already.
+those movements already. There's one log: a second `--movements`, even of the same file, stops the run
+with exit code 2.
 
     tmp/pallets example/slots.csv example/records.csv example/timed-scan.csv \
       --movements example/movements.csv
@@ -194,6 +195,7 @@ code 101 and no report, and it's only tested that this never happens.
   plan, and that one that's booked at two such places keeps neither. test/outside.py tries 100,000
   bookings outside the racks.
 - Reading the log, the times and the names after `--outside`, by examples.
+- That a second `--movements` stops the run with no report, on random command lines.
 - Reading the other files, by writing warehouses out and reading them back, and by padding their
   labels with spaces and invisible characters.
 - Printing the plan, by reading the moves, corrections and blocks back, and posting the CSV a row at

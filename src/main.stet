@@ -17,7 +17,7 @@ data Options {
   scan: cli.File,        // CSV: slot,pallet, with the word EMPTY for an empty slot
   movements: cli.File?,  // CSV: time,pallet,from,to. SCAN then needs a time column
   outside: List<Text>,   // a place outside the racks, like DOCK, for RECORDS and --movements
-  show: View = :all,     // what to print, where csv is the office's work for a stock system
+  show: List<View>,      // what to print: the last given, or all. csv is for a stock system
 }
 
 type View = all | drivers | office | csv
@@ -60,7 +60,7 @@ fn run(options: Options) -> Outcome {
     plan.make(warehouse, read_file(options.scan, text => input.read_scan(text, warehouse.slots)))
   }
 
-  text = match options.show {
+  text = match options.show.last() else :all {
     :all => report.for_everyone(warehouse, work)
     :drivers => report.for_drivers(warehouse, work)
     :office => report.for_office(warehouse, work)
@@ -76,7 +76,7 @@ fn report_error(outcome: Outcome, message: Str) -> u8 {
 }
 
 fn main() -> u8 {
-  options = cli.read<Options>("pallets") catch e { return cli.report(e) }
+  options = cli.read<Options>("pallets", reject_repeats: true) catch e { return cli.report(e) }
   outcome = run(options) catch e {
     return match e {
       BadInput(bad) => report_error(:bad_input, bad.message)
