@@ -766,3 +766,75 @@ test "of several views, the last is shown" with scenarios {
       == run_command("slots records scan --show csv")
   })
 }
+
+test "a pallet that's too heavy for both slots that it was read in is warned of" with scenarios {
+  result = run_on(
+    slot_rows: "S1,A,L,1,1,1900,600\nS2,A,L,2,1,1900,600\nS3,A,L,3,1,1900,1200",
+    booked: "P1,S3,1200,900",
+    readings: "S1,P1\nS2,P1\nS3,EMPTY",
+  )
+
+  expect result == CommandResult {
+    exit_code: 1,
+    stdout: """
+      The scan shows what is in 1 of 3 slots.
+      To do: 0 moves, 1 correction, 2 slots to block, 3 checks.
+
+      OFFICE: block these slots until they have been checked
+        S1  isn't known to be empty
+        S2  isn't known to be empty
+
+      OFFICE: post these corrections together, after any moves
+        P1  from S3  to no location
+
+      CHECK: go and look
+        Rescan S1  P1 was read here and in another slot; P1 would be too heavy (900 kg, limit 600 kg)
+        Rescan S2  P1 was read here and in another slot; P1 would be too heavy (900 kg, limit 600 kg)
+        Find P1    it was booked in S3
+
+      """,
+  }
+}
+
+test "rescans for several readings, and for a movement that doesn't fit, warn too" with scenarios {
+  result = run_on(
+    slot_rows: """
+      S1,A,L,1,1,1500,600
+      S2,A,L,2,1,1000,1200
+      S3,A,L,3,1,1900,1200
+      S4,A,L,4,1,1900,1200
+      S5,A,L,5,1,1900,1200
+      """,
+    booked: """
+      P1,S3,1200,900
+      P2,S1,1200,600
+      P3,S4,1200,500
+      P4,S5,1800,700
+      """,
+    readings: """
+      S1,P4,2027-01-06 09:00:00
+      S1,P2,2027-01-06 09:01:00
+      S1,P1,2027-01-06 09:02:00
+      S2,P3,2027-01-06 09:03:00
+      """,
+    options: "--movements log",
+    logs: [("log", "2027-01-06 09:30:00,P7,S2,")],
+  )
+
+  expect result == CommandResult {
+    exit_code: 1,
+    stdout: """
+      The scan shows what is in 0 of 5 slots.
+      Movements overtook the scan of 1 slot.
+      To do: 0 moves, 0 corrections, 1 slot to block, 2 checks.
+
+      OFFICE: block these slots until they have been checked
+        S2  isn't known to be empty
+
+      CHECK: go and look
+        Rescan S1  it was read as P4 and as P2 and as P1; P4 would be too heavy (700 kg, limit 600 kg) and too tall (1800 mm, limit 1500 mm); P1 would be too heavy (900 kg, limit 600 kg)
+        Rescan S2  it was read as P3 before P7 moved at 2027-01-06 09:30:00; P3 would be too tall (1200 mm, limit 1000 mm)
+
+      """,
+  }
+}
