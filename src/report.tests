@@ -1,7 +1,8 @@
 import random
+import ./counts { random_count }
 import ./plan
 import ./sketch
-import ./worlds { Kind, random_world }
+import ./worlds { Kind, World, random_world }
 
 // Returns the report's lines, with single spaces between their words.
 fn lines(bookings: Str, readings: Str) -> List<Text> {
@@ -175,4 +176,35 @@ test "the summary's second line counts the overtaken slots" {
   warehouse = sketch.warehouse("")
   made = Plan { ..plan.make(warehouse, []), overtaken_count: count }
   expect summary(warehouse, made).lines()[1] == "Movements overtook the scan of {words}."
+}
+
+// Says why the pallet is too much for the slot. The random warehouses' weights are whole numbers.
+fn World.reason(self, slot: SlotId, pallet: PalletId) -> Text {
+  load = @warehouse.records[pallet].load
+  limits = @warehouse.slots[slot].limits
+  (height, weight) = (load.height else 0, load.weight else 0)
+  heavy = "too heavy ({weight} kg, limit {limits.weight} kg)".replace(".000", "")
+  tall = "too tall ({height} mm, limit {limits.height} mm)"
+  match (weight > limits.weight, height > limits.height) {
+    (true, true) => "{heavy} and {tall}"
+    (true, false) => heavy
+    (false, true) => tall
+    (false, false) => "too much for a closed slot"
+  }
+}
+
+// It goes by the printed words, so it covers any kind of Rescan line.
+test "a Rescan line warns of just the pallets that it names as read, and that are too much" (
+  seed: u64,
+) {
+  count = random_count(each(Kind.all), seed)
+  world = count.world()
+  for row in rows_under("CHECK", for_office(count.warehouse, count.plan())) {
+    parts = row.split_text("; ").map(part => Text(part))
+    words = parts[0].cut_text(" before ").0.words().list()
+    ["Rescan", label, ..] = words else continue
+    slot = SlotId(label)
+    too_much = words.map(word => PalletId(word)).filter(pallet => world.is_too_much(slot, pallet))
+    expect parts[1..] == too_much.map(pallet => "{pallet} would be {world.reason(slot, pallet)}")
+  }
 }
