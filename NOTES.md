@@ -56,6 +56,9 @@ With `--movements`, rules 1 to 7 hold of the readings that remain once some are 
   slot is blocked.
 - If a slot is read in two ways, or a pallet in two slots, those slots count as unscanned, and someone
   is asked to rescan them. The last reading doesn't win. Repeating a reading does no harm.
+- Every Rescan line ends with a warning for each recorded pallet that it names as read in the slot,
+  and that's too much for it, in the order named: `; P1 would be too heavy (900 kg, limit 600 kg)`.
+  The reason is worded as for a move. A warning adds no move, correction, block or check.
 - A slot that has neither a booking nor a reading is left alone: it isn't used, blocked or listed.
 - A booking that would overload its slot is raised as a check if the slot wasn't scanned.
 - If the scan rules out all but one of a pallet's bookings, that one is kept, even if its slot wasn't

@@ -187,6 +187,8 @@ code 101 and no report, and it's only tested that this never happens.
   and only a ring costs an extra move. If each moved pallet has one recorded slot, and all could be in
   theirs, they are. The list of moves isn't always the shortest possible.
 - The name of each mismatch, and the list of checks, against plain models.
+- That each Rescan line warns of just the pallets that it names as read, and that are too much for
+  the slot.
 - Which movements don't fit their readings, the checks for those, and the count of overtaken slots,
   against a plain model.
 - That a count in which nobody makes a mistake leaves nothing to do, by playing such counts at random.

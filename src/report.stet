@@ -196,13 +196,16 @@ fn check_row(check: Check, warehouse: Warehouse) -> List<Text> {
   match check {
     :conflicting(slot, contents) => {
       readings = contents.map(content => content_name(content)).join(" and as ")
-      ["Rescan {slot}", "it was read as {readings}"]
+      rescan_row(slot, "it was read as {readings}", contents, warehouse)
     }
-    :read_twice(slot, pallet) => ["Rescan {slot}", "{pallet} was read here and in another slot"]
+    :read_twice(slot, pallet) => {
+      rescan_row(slot, "{pallet} was read here and in another slot", [:pallet(pallet)], warehouse)
+    }
     :suspect(slot, Overtaken { reading, movement }) => {
       moved =
         "{movement.pallet} moved at {time.date(movement.time)} {time.time_of_day(movement.time)}"
-      ["Rescan {slot}", "it was read as {content_name(reading.content)} before {moved}"]
+      reason = "it was read as {content_name(reading.content)} before {moved}"
+      rescan_row(slot, reason, [reading.content], warehouse)
     }
     :unscanned(slot) => ["Scan {slot}", "it loses a booking, but wasn't scanned"]
     :maybe_overloaded(slot, pallet) => [
@@ -223,6 +226,18 @@ fn check_row(check: Check, warehouse: Warehouse) -> List<Text> {
       "it was booked in {locations(warehouse.record(pallet).booked)}",
     ]
   }
+}
+
+// Any of the readings may be true, so the row warns of each that would overload the slot.
+fn rescan_row(slot: SlotId, reason: Str, read_as: [Content], warehouse: Warehouse) -> List<Text> {
+  var text = Text(reason)
+  for content in read_as {
+    if content is :pallet(pallet) and warehouse.is_overloaded(slot, pallet) {
+      text.add("; {pallet} would be {excess(pallet, slot, warehouse)}")
+    }
+  }
+
+  ["Rescan {slot}", text]
 }
 
 fn content_name(content: Content) -> Text {
