@@ -838,3 +838,38 @@ test "rescans for several readings, and for a movement that doesn't fit, warn to
       """,
   }
 }
+
+test "a scan with no readings is refused, with or without a log" with scenarios {
+  (options, logs, readings) = each(
+    ("--show csv", List<(Str, Str)>(), each("", "S1,\nS2,")),
+    ("--movements log", [("log", "")], each("", "S1,,\nS2,,2027-01-06 09:00:00")),
+  )
+
+  slot_rows = "S1,A,L,1,1,1900,1200\nS2,A,L,2,1,1900,1200"
+  expect run_on(slot_rows, "P1,S1,1200,500", readings, options, logs)
+    == CommandResult { exit_code: 2, stderr: "pallets: scan: there are no readings\n" }
+}
+
+test "EMPTY is a reading, even if it's set aside" with scenarios {
+  result = run_on(
+    slot_rows: "S1,A,L,1,1,1900,1200\nS2,A,L,2,1,1900,1200",
+    booked: "P1,S2,1200,500",
+    readings: "S2,EMPTY,2027-01-06 09:00:00",
+    options: "--movements log",
+    logs: [("log", "2027-01-06 09:10:00,P1,,S2")],
+  )
+
+  expect result == CommandResult {
+    stdout: """
+      The scan shows what is in 0 of 2 slots.
+      Movements overtook the scan of 1 slot.
+      To do: 0 moves, 0 corrections, 0 slots to block, 0 checks.
+
+      """,
+  }
+}
+
+test "readings that are all in doubt are still readings" with scenarios {
+  result = run_on(slot_rows: "S1,A,L,1,1,1900,1200", booked: "", readings: "S1,P1\nS1,EMPTY")
+  expect result.exit_code == 1 and result.stdout.contains("Rescan S1")
+}
