@@ -47,6 +47,14 @@ fn read_file<T: Owned>(file: cli.File, parse: fn(Str) -> T fails BadInput) -> T 
 }
 
 fn run(options: Options) -> Outcome {
+  // A report is only printed of a scan that has a reading.
+  claim before io.with_stdout(_) {
+    (any input.read_scan(_, _) returned scan { not scan.is_empty() })
+      or any input.read_timed_scan(_, _) returned scan { not scan.is_empty() }
+  }
+
+  claim never uses Stdout except [io.with_stdout]
+
   slots = read_file(options.slots, text => input.read_slots(text))
   outside = input.read_outside(options.outside, slots)
   records = read_file(options.records, text => input.read_records(text, slots, outside))
