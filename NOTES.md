@@ -24,7 +24,7 @@ With `--movements`, rules 1 to 7 hold of the readings that remain once some are 
 12. A place that's neither in the slots file nor given by `--outside` stops the run, with its file
     and line.
 13. No recorded pallet that the scan finds is left in, booked into or sent to a slot with a limit of 0.
-14. A run that has more than one log never prints a report.
+14. A run that has no readings, or more than one log, never prints a report.
 
 ## Other rules
 - "Safely hold" covers only the slot's own height and weight limits, and a pallet that's exactly at a
@@ -71,6 +71,8 @@ With `--movements`, rules 1 to 7 hold of the readings that remain once some are 
 - Labels are compared exactly, apart from spaces of any kind and invisible characters around them. A
   label that has nothing else is blank. Column names, sides and `EMPTY` may be in any case.
 - A bad row stops the run, with its file and line.
+- A scan with no readings stops the run, with its file's name. `EMPTY` is a reading, and so is one
+  that's in doubt or set aside.
 - If `--show` is given more than once, the last one counts.
 - Heights are whole millimeters, and weights have at most three decimal places.
 

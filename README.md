@@ -108,7 +108,7 @@ but no two may have the same name.
 |-|-|-|
 | SLOTS | `slot,aisle,side,bay,level,max_height_mm,max_weight_kg` | `side` is L or R. `bay` counts pallet positions along the aisle by ones, and equal numbers face each other. List the aisles in the order that they stand. A limit of 0 closes the slot: every recorded pallet has to come out, measured or not. |
 | RECORDS | `pallet,slot,height_mm,weight_kg` | A blank slot is no location, and the slot may be an `--outside` place. A blank or 0 measure is unknown. |
-| SCAN | `slot,pallet` | Write `EMPTY` for an empty slot. A slot that's left out, or has a blank pallet, wasn't scanned. With `--movements`, each reading needs a `time` too. |
+| SCAN | `slot,pallet` | Write `EMPTY` for an empty slot. A slot that's left out, or has a blank pallet, wasn't scanned. A scan with no readings at all stops the run. With `--movements`, each reading needs a `time` too. |
 | `--movements` | `time,pallet,from,to` | A `from` or `to` that's blank or an `--outside` place is outside the racks. Rows may be in any order, and equal times go by the file's. The pallet needn't be in the records. |
 
 Times are written exactly like `2027-01-06 09:30:00`, or with `T` for the space.
@@ -121,6 +121,7 @@ pallet.
 - No label that's read holds a character that's unsafe to print.
 - Each reading is of a slot in the slots file. Each booking is in such a slot or at an `--outside`
   place, and no name is both. That a row with any other name stops the run is only tested.
+- No report is printed unless the scan has a reading. The exit code and the message are only tested.
 
 The other proofs start once the files have been read, and stop at the plan: the moves, corrections and
 blocks. That each row and measure is read rightly, and the printed report and exit code, are only

@@ -15,6 +15,9 @@ const empty_word = "EMPTY"
 
 const example_time = "2027-01-06 09:30:00"
 
+// A scan that has failed mustn't pass for one of racks that are in order.
+const no_readings = "there are no readings"
+
 // Spreadsheets and scanners leave no-break spaces and invisible marks around what they write.
 fn visible_part(text: Str) -> Str {
   unicode.trim_where(text, char => char.is_space() or unicode.is_default_ignorable(char))
@@ -219,12 +222,15 @@ pub fn read_scan(text: Str, slots: Map<SlotId, Slot>) -> List<Reading> {
     every reading in result { is_printable_reading(reading) and slots.has(reading.0) }
   }
 
+  claim if succeeds { not result.is_empty() }
+
   var scan = List<Reading>()
   each_row<ScanRow>(text, row => {
     slot = listed_slot(row.slot.text, slots)
     if not row.pallet.text.is_empty() { scan.push((slot, parse_content(row.pallet.text))) }
   })
 
+  if scan.is_empty() { fail BadInput { message: no_readings } }
   scan
 }
 
@@ -240,6 +246,8 @@ pub fn read_timed_scan(text: Str, slots: Map<SlotId, Slot>) -> List<TimedReading
     }
   }
 
+  claim if succeeds { not result.is_empty() }
+
   var scan = List<TimedReading>()
   each_row<TimedScanRow>(text, row => {
     slot = listed_slot(row.slot.text, slots)
@@ -251,6 +259,7 @@ pub fn read_timed_scan(text: Str, slots: Map<SlotId, Slot>) -> List<TimedReading
     }
   })
 
+  if scan.is_empty() { fail BadInput { message: no_readings } }
   scan
 }
 

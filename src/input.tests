@@ -99,7 +99,7 @@ test "a scan's blank cell isn't an empty slot" {
 
 test "a scan's cell that only looks blank isn't a pallet" {
   blank = each("\u{a0}", "\u{200b}", "\u{ad}", " \u{3000} ")
-  expect read_scan("slot,pallet\nS1,{blank}\n", two_slots()).is_empty()
+  expect read_scan("slot,pallet\nS1,{blank}\nS2,EMPTY\n", two_slots()) == [("S2", :empty)]
 }
 
 test "a no-break space doesn't make a second pallet, which would hide a booking and a weight" {

@@ -44,7 +44,7 @@ test "drivers and the office can each be shown just their part" with scenarios {
     expect office.contains("OFFICE") and office.contains("CHECK") and not office.contains("DRIVERS")
     expect run_command("slots records scan --show csv").stdout.contains("\nbook,A-L-2-1,P201,1\n")
 
-    scenarios.write_file("scan", "slot,pallet\n")
+    scenarios.write_file("scan", "slot,pallet\nA-L-1-1,P501\n")
     expect run_command("slots records scan --show drivers")
       == CommandResult { stdout: "No pallet has to move.\n" }
   })
