@@ -119,3 +119,27 @@ test "a stray that's put back leaves no one else its slot, even if that had beco
   expect allocation.put_back(stray, edit tried)
   expect allocation.free.keys() == ["AL20"] and allocation.given.is_empty()
 }
+
+test "a slot that's cleared goes to the pallet that's booked there, and the rest keep their turns" {
+  expect planned(
+    "=heavy1 =heavy2 AL80=heavy3 AL11=a AL31=b",
+    "AL11=heavy1 AL21=heavy2 AL31=heavy3 AL80=b AL90=a",
+  )
+    == "heavy1:AL11>floor a:AL90>AL11 heavy1:floor>AL90 heavy2:AL21>floor "
+      + "heavy3:AL31>floor b:AL80>AL31 heavy3:floor>AL80"
+}
+
+test "a slot that's booked twice isn't given to a third pallet, while one of the two has none" {
+  expect planned(
+    "AL10=heavy =tall_heavy1 AL10=tall_heavy2",
+    "AL10 AL11=heavy AL21=tall_heavy1 AL31=tall_heavy2 AL92",
+  ) == "heavy:AL11>AL92 tall_heavy1:AL21>floor tall_heavy2:AL31>AL10"
+}
+
+// Room for tall_heavy would take both safe pallets, but would cost heavy its recorded slot.
+test "a safe pallet stays put, if only the one that goes to the floor needed it to move" {
+  expect planned(
+    "=tall_heavy AL10=heavy =heavy_safe AL13=a",
+    "AL03=tall_heavy AL13=heavy AL10=heavy_safe AL22=a",
+  ) == "tall_heavy:AL03>floor heavy:AL13>floor a:AL22>AL13 heavy:floor>AL22"
+}

@@ -873,3 +873,25 @@ test "readings that are all in doubt are still readings" with scenarios {
   result = run_on(slot_rows: "S1,A,L,1,1,1900,1200", booked: "", readings: "S1,P1\nS1,EMPTY")
   expect result.exit_code == 1 and result.stdout.contains("Rescan S1")
 }
+
+test "a swap is undone, and the overloaded pallet that has no good booking goes to the floor"
+    with scenarios {
+  result = run_on(
+    slot_rows: "S1,A,L,1,2,1900,600\nS2,A,L,2,2,1900,600\nS3,A,L,2,1,1900,1200",
+    booked: "P1,S1,1200,900\nP2,S3,1200,900\nP3,S2,1200,500",
+    readings: "S1,P1\nS2,P2\nS3,P3",
+    options: "--show office",
+  )
+
+  expect result == CommandResult {
+    exit_code: 1,
+    stdout: """
+      The scan shows what is in 3 of 3 slots.
+      To do: 4 moves, 1 correction, 0 slots to block, 0 checks.
+
+      OFFICE: post these corrections together, after any moves
+        P1  from S1  to no location  once it has been moved
+
+      """,
+  }
+}
