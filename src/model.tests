@@ -198,6 +198,23 @@ test "a pallet only loses its recorded slot to one that's booked there too, or h
   }
 }
 
+test "no pallet ends on the floor so that another overloaded one can have its recorded slot" (
+  seed: u64,
+) {
+  world = random_world(each(Kind.all), seed)
+  made = world.plan()
+  (known, floor) = world.after_moves(made)
+  came_from = Map.of_pairs(world.moved(made))
+  for pallet in floor {
+    for home in world.booked(pallet) {
+      if outside.has(home) or not world.holds(home, pallet) { continue }
+      some(:pallet(taker)) = known.get(home) else continue
+      from = came_from.get(taker) else continue
+      expect world.booked(taker).has(home) or not world.is_too_much(from, taker)
+    }
+  }
+}
+
 test "if all of the moved pallets could be in their recorded slots, they all are" (seed: u64) {
   // Eight slots are booked as they should be, and then their contents are shuffled.
   var world = random_world(:packed, seed), rng = random.new(seed), stock = List<Content>()
@@ -277,7 +294,7 @@ fn World.place(
 }
 
 test "larger warehouses also leave as few pallets as possible on the floor" (seed: u64) {
-  world = random_world(each(Kind.scattered, :drifted, :packed), seed)
+  world = random_world(each(Kind.scattered, :drifted, :packed, :damaged, :derated), seed)
   var pallets = List<PalletId>(), slots = slots_with(world.known(), :empty)
   for slot, content in world.known() {
     :pallet(pallet) = content else continue

@@ -145,6 +145,19 @@ pub fn make(warehouse: Warehouse, scan: [Reading], suspects: OvertakenSlots = Ma
     }
   }
 
+  // No pallet ends on the floor while a recorded slot that can hold it goes to another overloaded
+  // pallet, unless that one is booked there too.
+  claim every pallet: PalletId, home: SlotId, taker: PalletId, from: SlotId {
+    if is_on_floor_after(result.moves, pallet)
+        and was_booked(warehouse, pallet, home)
+        and warehouse.can_hold(home, pallet)
+        and holds_after(scan, result.moves, home, :pallet(taker))
+        and shows(scan, from, :pallet(taker))
+        and warehouse.is_overloaded(from, taker) {
+      was_booked(warehouse, taker, home)
+    }
+  }
+
   // A pallet is only rebooked where it stands after the moves, and only if that slot can hold it.
   claim every pallet: PalletId, slot: SlotId {
     if ends_booked(warehouse, result.corrections, pallet, slot)

@@ -14,6 +14,7 @@ pub type Kind =
   | packed     // 48 slots of many sizes, nearly full, with pallets that fit where they're booked
   | docked     // As drifted, but with many bookings outside the racks, some right and some wrong
   | damaged    // As scattered, but some slots are closed, and more measures are unknown
+  | derated    // As packed, but some slots now bear less, so that several pallets have no room
 
 pub const outside: List<SlotId> = ["DOCK", "STAGE"]
 
@@ -23,7 +24,8 @@ pub data World { warehouse: Warehouse, scan: List<Reading> }
 // then a measure is unknown, a booking is missing or doubled, or a slot is skipped or misread.
 pub fn random_world(kind: Kind, seed: u64) -> World {
   var rng = random.new(seed), slots = Map<SlotId, Slot>(), records = Map<PalletId, Record>()
-  sizes = if kind is :packed { 6 } else { 3 }
+  is_packed = kind is :packed | :derated
+  sizes = if is_packed { 6 } else { 3 }
   for at, place in places(kind, edit rng) {
     limits = Limits { height: 1 + rng.below(sizes), weight: Kilograms(1 + rng.below(sizes)) }
     slots[SlotId("S{at}")] = Slot { place, limits }
@@ -37,14 +39,13 @@ pub fn random_world(kind: Kind, seed: u64) -> World {
     rng.shuffle(edit standing_in)
   }
 
-  pallet_count =
-    rng.between(if kind is :packed { slots.size - 2 } else { slots.size / 2 }, slots.size)
+  pallet_count = rng.between(if is_packed { slots.size - 2 } else { slots.size / 2 }, slots.size)
   for at in 0..pallet_count {
     var booked: List<SlotId> = [if rng.below(4) == 0 { standing_in[at] } else { booked_in[at] }]
     if rng.below(12) == 0 { booked.push_unique(booked_in[rng.below(slots.size)]) }
     if rng.below(12) == 0 { booked.clear() }
     var load = Load { height: 1 + rng.below(3), weight: Kilograms(1 + rng.below(3)) }
-    if kind is :packed {
+    if is_packed {
       limits = slots[booked_in[at]].limits
       load = Load { height: max(limits.height - rng.below(2), 1), weight: limits.weight }
     }
@@ -68,8 +69,15 @@ pub fn random_world(kind: Kind, seed: u64) -> World {
   var warehouse = Warehouse { slots, records }
   if kind is :docked { book_outside(edit warehouse.records, edit rng) }
   if kind is :damaged { damage(edit warehouse, edit rng) }
+  if kind is :derated { derate(edit warehouse, edit rng) }
 
   World { warehouse, scan }
+}
+
+fn derate(edit warehouse: Warehouse, edit rng: random.Rng) {
+  for _, edit slot in warehouse.slots {
+    if rng.below(4) == 0 { slot.limits.weight = Kilograms(1) }
+  }
 }
 
 fn damage(edit warehouse: Warehouse, edit rng: random.Rng) {
@@ -107,7 +115,7 @@ fn places(kind: Kind, edit rng: random.Rng) -> List<Place> {
     :crowded => grid(aisles: 1, bays: 3, levels: 2).first_items(8)
     :scattered | :damaged => rng.sample(grid(aisles: 3, bays: 4, levels: 3), 16)
     :drifted | :docked => rng.sample(grid(aisles: 2, bays: 5, levels: 2), 40)
-    :packed => grid(aisles: 2, bays: 4, levels: 3)
+    :packed | :derated => grid(aisles: 2, bays: 4, levels: 3)
   }
 }
 
