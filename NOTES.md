@@ -1,7 +1,10 @@
 # Notes
 
 ## Open questions
-None.
+- **Should a safe pallet that makes room also leave a recorded slot to its own pallet?** Rule 15 only
+  keeps the slot from another *overloaded* pallet. If it takes several safe pallets to make room, one
+  of them may still be sent to the recorded slot of a pallet that ends on the floor. No more pallets
+  end there because of it, but the office may have an extra correction.
 
 ## Rules that must always hold
 With `--movements`, rules 1 to 7 hold of the readings that remain once some are set aside.
@@ -25,6 +28,8 @@ With `--movements`, rules 1 to 7 hold of the readings that remain once some are 
     and line.
 13. No recorded pallet that the scan finds is left in, booked into or sent to a slot with a limit of 0.
 14. A run that has no readings, or more than one log, never prints a report.
+15. No pallet ends on the floor so that another overloaded pallet, not booked there, can have its
+    recorded slot, if that slot can hold it.
 
 ## Other rules
 - "Safely hold" covers only the slot's own height and weight limits, and a pallet that's exactly at a
@@ -46,6 +51,9 @@ With `--movements`, rules 1 to 7 hold of the readings that remain once some are 
   to a pallet that has no other free slot when its turn comes.
 - If two pallets want the same free slot, one that's booked there gets it, and otherwise the one whose
   slot comes first in the slots file. Pallets that only move to make room take their turns last.
+- Rule 15 outranks those turns, and covers a slot that's cleared to make room or is booked twice. It
+  changes which pallet goes to the floor, but never how many. A safe pallet that would only have
+  made room for the one that goes there stays put.
 - A pallet for which no room can be made goes to the floor, and has no location in the records.
 - Pallets that block each other, as in a swap, cost one more move: one waits on the floor.
 - A misplaced pallet with an unknown measure is neither moved nor rebooked. It loses its old booking,

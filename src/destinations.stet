@@ -4,8 +4,16 @@ import ./racks { Racks }
 import ./warehouse { Limits, PalletId, Place, Slot, SlotId, Warehouse }
 
 // A measured pallet that may be moved. `needs` is the least that a slot has to allow, rounded up to
-// the warehouse's sizes of slot, and `homes` are the slots that it's booked in.
-data Mover { pallet: PalletId, from: SlotId, place: Place, needs: Limits, homes: List<SlotId> }
+// the warehouse's sizes of slot, and `homes` are the slots that it's booked in. One that
+// `is_safe` where it stands only moves to make room.
+data Mover {
+  pallet: PalletId,
+  from: SlotId,
+  place: Place,
+  needs: Limits,
+  homes: List<SlotId>,
+  is_safe: Bool,
+}
 
 data Given { slot: Slot, to: Mover }
 
@@ -34,24 +42,42 @@ pub fn choose(warehouse: Warehouse, racks: Racks) -> Destinations {
 
   // Only now are safe pallets considered, since each one that moves makes the list longer.
   if not waiting.is_empty() {
-    helpers = allocation.needed_strays(safe_strays(warehouse, racks, sizes), edit waiting)
+    var helpers = allocation.needed_strays(safe_strays(warehouse, racks, sizes), edit waiting)
+    loop {
+      // Those that have to move after all have a claim to their recorded slots too, so start again.
+      left_out = Set.of(waiting.map(mover => mover.pallet))
+      placed = movers.filter(mover => not left_out.has(mover.pallet))
+      allocation = Allocation.with_helpers(free, placed, helpers)
+      if waiting.all(mover => allocation.lost_home(mover) is none) { break }
 
-    // Those that have to move after all have a claim to their recorded slots too, so start again.
-    left_out = Set.of(waiting.map(mover => mover.pallet))
-    movers.retain(mover => not left_out.has(mover.pallet))
-    for helper in helpers {
-      free[helper.to.from] = helper.slot
-      movers.push(helper.to)
+      // This changes who is left out, and those that now have a slot may need fewer helpers.
+      allocation.restore_homes(movers, edit waiting)
+      needed = allocation.put_back_spare(helpers)
+      if needed.size == helpers.size { break }
+      helpers = needed
     }
-
-    allocation = Allocation { free }
-    allocation.place(edit movers)
-    if not movers.is_empty() { panic("the trial found room for all of these") }
   }
 
   for slot, given in allocation.given { destinations[given.to.pallet] = :slot(slot) }
 
   destinations
+}
+
+// Places pallets that there's known to be room for, once the helpers have left their slots.
+fn Allocation.with_helpers(
+  free: Map<SlotId, Slot>,
+  take movers: List<Mover>,
+  helpers: [Given],
+) -> Allocation {
+  var allocation = Allocation { free }, waiting = movers
+  for helper in helpers {
+    allocation.free[helper.to.from] = helper.slot
+    waiting.push(helper.to)
+  }
+
+  allocation.place(edit waiting)
+  if not waiting.is_empty() { panic("the trial found room for all of these") }
+  allocation
 }
 
 // Returns the pallets that could be rebooked where they stand, but may give way to one that can't.
@@ -69,7 +95,8 @@ fn mover_at(from: SlotId, pallet: PalletId, warehouse: Warehouse, sizes: [Limits
   record = try warehouse.records.get(pallet)
   measures = Limits { height: try record.load.height, weight: try record.load.weight }
   needs = try rounded_up(measures, sizes)
-  Mover { pallet, from, place: warehouse.place(from), needs, homes: record.booked }
+  is_safe = warehouse.can_hold(from, pallet)
+  Mover { pallet, from, place: warehouse.place(from), needs, homes: record.booked, is_safe }
 }
 
 // Returns the most that a pallet could measure and still fit the same sizes of slot, or none if it
@@ -227,6 +254,11 @@ fn Allocation.give(edit self, slot: SlotId, mover: Mover) {
   }
 }
 
+fn Allocation.release(edit self, slot: SlotId) {
+  @free[slot] = @given[slot].slot
+  @given.swap_remove(slot)
+}
+
 fn Allocation.send_home(edit self, mover: Mover) -> Bool {
   home = @free_home(mover) else return false
   @give(home, mover)
@@ -251,6 +283,44 @@ fn Allocation.send_all(edit self, edit waiting: List<Mover>) {
   })
 }
 
+// Returns a recorded slot that can hold the pallet, but was given to an overloaded one that isn't
+// booked there.
+fn Allocation.lost_home(self, mover: Mover) -> SlotId? {
+  mover.homes.first_where(home => {
+    @given.get(home) is some(given)
+      and is_within(mover.needs, given.slot.limits)
+      and not given.to.is_safe
+      and not given.to.homes.has(home)
+  })
+}
+
+// Changes which pallets are in `waiting`, but not how many, so that none of them has lost its home.
+// `movers` are all of the overloaded pallets, in the order of their turns.
+fn Allocation.restore_homes(edit self, movers: [Mover], edit waiting: List<Mover>) {
+  // A search that fails reaches every pallet that competes for the same room.
+  var rivals = Set<PalletId>(), reached = Tried {}
+  for mover in waiting.filter(mover => @lost_home(mover) is not none) {
+    if @send(mover, edit reached) { panic("the trial found no room for this one") }
+    rivals.add(mover.pallet)
+  }
+
+  // These all take their turns again, and this time the slots that were cleared are free.
+  contested = @given.filter((_, given) => not given.to.is_safe and reached.rules_out(given.to))
+  for slot, given in contested {
+    rivals.add(given.to.pallet)
+    @release(slot)
+  }
+
+  var in_turn = movers.filter(mover => rivals.has(mover.pallet))
+  @place(edit in_turn)
+  waiting = waiting.filter(mover => not rivals.has(mover.pallet)) + in_turn
+
+  // That misses a home that was still taken as the turns began, and changed hands during them.
+  for edit mover in waiting {
+    while @lost_home(mover) is some(home) { swap(edit mover, edit @given[home].to) }
+  }
+}
+
 // Returns strays that make as much room as all of them could, and of which none can be spared. A
 // search may displace one that it could have done without, or that a later search makes needless.
 // So this makes room in a trial, and then puts back each stray that it can. It leaves in `waiting`
@@ -260,14 +330,17 @@ fn Allocation.needed_strays(self, strays: [Given], edit waiting: List<Mover>) ->
   for stray in strays { trial.given[stray.to.from] = stray }
   trial.send_all(edit waiting)
   trial.given.retain((slot, given) => slot != given.to.from)
-  displaced = strays.filter(stray => trial.given.has(stray.to.from))
+  trial.put_back_spare(strays.filter(stray => trial.given.has(stray.to.from)))
+}
 
+// Puts back each of these strays that can be spared, and returns the others.
+fn Allocation.put_back_spare(edit self, displaced: [Given]) -> List<Given> {
   // A search that fails has found sizes of slot of which there are none to spare. That stays true.
   var shortages = List<Tried>()
   displaced.filter(stray => {
     if shortages.any(shortage => shortage.is_eased_by(stray)) { return true }
     var tried = Tried {}
-    if trial.put_back(stray.to, edit tried) { return false }
+    if @put_back(stray.to, edit tried) { return false }
     shortages.push(tried)
     true
   })
@@ -278,8 +351,7 @@ fn Allocation.needed_strays(self, strays: [Given], edit waiting: List<Mover>) ->
 fn Allocation.put_back(edit self, stray: Mover, edit tried: Tried) -> Bool {
   [taken] = @given.filter((_, given) => given.to.pallet == stray.pallet).keys()
     else panic("a displaced stray has one slot")
-  @free[taken] = @given[taken].slot
-  @given.swap_remove(taken)
+  @release(taken)
   @free.swap_remove(stray.from)
   evicted = @given.swap_remove(stray.from) else return true
   if @send(evicted.to, edit tried) { return true }

@@ -143,3 +143,13 @@ test "a safe pallet stays put, if only the one that goes to the floor needed it 
     "AL03=tall_heavy AL13=heavy AL10=heavy_safe AL22=a",
   ) == "tall_heavy:AL03>floor heavy:AL13>floor a:AL22>AL13 heavy:floor>AL22"
 }
+
+// heavy1 gets AL00 first, and then gives it up to tall_heavy1, which has no other.
+test "a slot that's cleared and booked twice isn't given to a third pallet either" {
+  expect planned(
+    "AL41=a AL12=tall_heavy1 AL41=tall_heavy2 AL00=heavy1 AL00=heavy2",
+    "AL00=a AL12=tall_heavy1 AL21=tall_heavy2 AL31=heavy1 AL41=heavy2",
+  )
+    == "tall_heavy1:AL12>floor tall_heavy2:AL21>floor heavy1:AL31>AL12 "
+      + "heavy2:AL41>floor a:AL00>AL41 heavy2:floor>AL00"
+}
