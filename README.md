@@ -180,6 +180,8 @@ code 101 and no report, and it's only tested that this never happens.
   measured or not.
 - A pallet is only moved if it's too much for its slot, or stands safely in a slot where it isn't
   booked. So one that's safe in its recorded slot stays there, and keeps that booking.
+- No pallet ends on the floor while a recorded slot that can hold it goes to another overloaded pallet
+  that isn't booked there.
 
 **Only tested,** by examples and on random warehouses of up to 48 slots in up to three aisles:
 - The choice of moves. As few pallets as possible are left on the floor, by comparison with an

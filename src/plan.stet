@@ -280,7 +280,7 @@ pub fn make(warehouse: Warehouse, scan: [Reading], suspects: OvertakenSlots = Ma
 }
 
 // Returns the racks after the moves, or none if a move is unsafe, a pallet is moved that has to be
-// left alone, or a slot is left overloaded.
+// left alone, a slot is left overloaded, or the wrong pallet is left on the floor.
 fn rehearse(proposed: [Move], warehouse: Warehouse, scanned: Racks) -> Racks? {
   claim every scan: List<Reading> {
     if result is some(racks) and agrees(scanned, scan, []) {
@@ -322,6 +322,19 @@ fn rehearse(proposed: [Move], warehouse: Warehouse, scanned: Racks) -> Racks? {
     every pallet, slot in racks.standing { not warehouse.is_overloaded(slot, pallet) }
   }
 
+  claim if result is some(racks) {
+    every pallet: PalletId, home: SlotId, taker: PalletId, from: SlotId {
+      if racks.on_floor.has(pallet)
+          and was_booked(warehouse, pallet, home)
+          and warehouse.can_hold(home, pallet)
+          and racks.contents.get(home) == :pallet(taker)
+          and scanned.contents.get(from) == :pallet(taker)
+          and warehouse.is_overloaded(from, taker) {
+        was_booked(warehouse, taker, home)
+      }
+    }
+  }
+
   var racks = scanned
   for done, move in proposed {
     invariant every scan: List<Reading> {
@@ -337,7 +350,21 @@ fn rehearse(proposed: [Move], warehouse: Warehouse, scanned: Racks) -> Racks? {
   }
 
   if racks.standing.any((pallet, slot) => warehouse.is_overloaded(slot, pallet)) { return none }
+  if racks.on_floor.any(pallet => has_lost_home(pallet, warehouse, scanned, racks)) { return none }
   racks
+}
+
+// Whether a recorded slot that can hold the pallet has gone to one that was overloaded, and isn't
+// booked there. `racks` is how they'll be after the moves.
+fn has_lost_home(pallet: PalletId, warehouse: Warehouse, scanned: Racks, racks: Racks) -> Bool {
+  record = warehouse.records.get(pallet) else return false
+  record.booked.any(home => {
+    warehouse.can_hold(home, pallet)
+      and racks.contents.get(home) is some(:pallet(taker))
+      and scanned.standing.get(taker) is some(from)
+      and warehouse.is_overloaded(from, taker)
+      and not warehouse.records[taker].booked.has(home)
+  })
 }
 
 // A pallet has to move if it's too much for its slot. A safe one may make room, if it's misplaced.

@@ -1,3 +1,4 @@
+import ./racks { Spot }
 import ./sketch
 
 test "a moved pallet is booked where it ends up, and the rest where they stand" {
@@ -43,6 +44,17 @@ test "the rehearsal refuses to move a pallet out of its recorded slot, even to p
   out = Move { pallet: "a", from: :slot("AL10"), to: :floor }
   back = Move { pallet: "a", from: :floor, to: :slot("AL10") }
   expect rehearse([out, back], sketch.warehouse("AL10=a"), sketch.racks("AL10=a")) is none
+}
+
+test "the rehearsal refuses to give a slot away, while the pallet that's booked there has none" {
+  warehouse = sketch.warehouse("AL10=heavy1 =heavy2")
+  racks = sketch.racks("AL10 AL11=heavy1 AL21=heavy2")
+  (first, second) = each((Spot.slot("AL10"), Spot.floor), (Spot.floor, Spot.slot("AL10")))
+  proposed = [
+    Move { pallet: "heavy1", from: :slot("AL11"), to: first },
+    Move { pallet: "heavy2", from: :slot("AL21"), to: second },
+  ]
+  expect (rehearse(proposed, warehouse, racks) is not none) == (second is :floor)
 }
 
 test "a correction or a check is work to do, even on its own" {
