@@ -26,7 +26,7 @@ def run(view):
     return done.stdout.splitlines()
 
 
-def try_warehouse(name, filled, shuffled, scanned):
+def try_warehouse(name, filled, shuffled, scanned, derated=0):
     slots = {
         f"{aisle}{side}-{bay}-{level}": (aisle, side, bay, level, *limits)
         for aisle in range(AISLES)
@@ -43,6 +43,9 @@ def try_warehouse(name, filled, shuffled, scanned):
     source = dict(zip(mixed, rng.sample(mixed, len(mixed))))
     racks = {slot: booked.get(source.get(slot, slot)) for slot in slots if rng.random() < scanned}
 
+    for slot in rng.sample(list(slots), int(derated * len(slots))):
+        slots[slot] = (*slots[slot][:5], 500)
+
     def holds(slot, pallet):
         return loads[pallet][0] <= slots[slot][4] and loads[pallet][1] <= slots[slot][5]
 
@@ -56,6 +59,7 @@ def try_warehouse(name, filled, shuffled, scanned):
     moves = run("drivers")[1:]
     seconds = time.monotonic() - started
 
+    overloaded = {pallet for slot, pallet in racks.items() if pallet and not holds(slot, pallet)}
     floor = set()
     for line in moves:
         pallet, start, end = re.match(
@@ -70,6 +74,9 @@ def try_warehouse(name, filled, shuffled, scanned):
         else:
             assert racks[end] is None and holds(end, pallet), line
             racks[end] = pallet
+
+    for slot, pallet in booked.items():
+        assert not (pallet in floor and holds(slot, pallet) and racks.get(slot) in overloaded), slot
 
     blocked = set()
     for action, slot, pallet, _ in csv.reader(run("csv")[1:]):
@@ -91,3 +98,4 @@ def try_warehouse(name, filled, shuffled, scanned):
 try_warehouse("an ordinary count", filled=0.9, shuffled=0.02, scanned=0.95)
 try_warehouse("half empty and all mixed up", filled=0.5, shuffled=1, scanned=0.9)
 try_warehouse("full and all mixed up", filled=1, shuffled=1, scanned=1)
+try_warehouse("the same, with lowered limits", filled=1, shuffled=1, scanned=1, derated=0.3)
