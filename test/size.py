@@ -75,6 +75,7 @@ def try_warehouse(name, filled, shuffled, scanned, derated=0):
             assert racks[end] is None and holds(end, pallet), line
             racks[end] = pallet
 
+    assert floor or not derated, "the lowered limits should leave some pallets with no room"
     for slot, pallet in booked.items():
         assert not (pallet in floor and holds(slot, pallet) and racks.get(slot) in overloaded), slot
 
@@ -98,4 +99,4 @@ def try_warehouse(name, filled, shuffled, scanned, derated=0):
 try_warehouse("an ordinary count", filled=0.9, shuffled=0.02, scanned=0.95)
 try_warehouse("half empty and all mixed up", filled=0.5, shuffled=1, scanned=0.9)
 try_warehouse("full and all mixed up", filled=1, shuffled=1, scanned=1)
-try_warehouse("the same, with lowered limits", filled=1, shuffled=1, scanned=1, derated=0.3)
+try_warehouse("the same, with lowered limits", filled=1, shuffled=1, scanned=1, derated=0.8)
