@@ -1,11 +1,5 @@
 # Notes
 
-## Open questions
-- **Should a safe pallet that makes room also leave a recorded slot to its own pallet?** Rule 15 only
-  keeps the slot from another *overloaded* pallet. If it takes several safe pallets to make room, one
-  of them may still be sent to the recorded slot of a pallet that ends on the floor. No more pallets
-  end there because of it, but the office may have an extra correction.
-
 ## Rules that must always hold
 With `--movements`, rules 1 to 7 hold of the readings that remain once some are set aside.
 

@@ -76,9 +76,6 @@ doubt, and a slot with no reading left counts as unscanned. Here P502 was moved 
 slots were read, which needs nothing done. But P700 was shipped from a slot where P999 had been read,
 so the wrong pallet may have gone. NOTES.md has the exact rules.
 
-Unlogged movements and clock changes can't be allowed for. The scanners and the stock system have to
-be on one clock, which mustn't be changed during the count, as for summer time.
-
 ## The dock and the staging lanes
 Give `--outside NAME` once for each place that's outside the racks, and the records and the log may
 then name it. It works with every view, with or without `--movements`.
@@ -113,8 +110,35 @@ but no two may have the same name.
 
 Times are written exactly like `2027-01-06 09:30:00`, or with `T` for the space.
 
-An export that's cut short can't be detected: a last row that's cut from 900 kg to 9 reads as a light
-pallet.
+## Limits
+The command trusts its files, and doesn't notice any of these mistakes:
+- The records, given in place of the scan, can pass as a scan.
+- Records that are behind the log aren't noticed, and nor is another day's log.
+- Unlogged movements and clock changes can't be allowed for. The scanners and the stock system have
+  to be on one clock, which mustn't be changed during the count, as for summer time.
+- An export that's cut short can't be detected. A last row that's cut from 900 kg to 9 reads as a
+  light pallet.
+- A point in a weight is always a decimal point, so `1.100` is 1.1 kg.
+
+The report leaves some things out:
+- `--show csv` and `--show drivers` leave out the checks.
+- An unmeasured pallet that's found in its recorded slot isn't listed for measuring, unless it has to
+  come out.
+- A pallet that's left with no location isn't mentioned by later counts until it's read again.
+- A pallet that's booked in quarantine, and found in the racks, is rebooked with no check.
+
+The moves aren't always the best ones:
+- The list of moves isn't always the shortest possible.
+- A safe pallet that makes room may take the recorded slot of one that ends on the floor. No more
+  pallets end there because of it, but the office may have an extra correction.
+
+An ordinary count of 100,000 slots takes under a second, even with as many movements. Making room in a
+full warehouse is slower, and the more so the more sizes of slot it has:
+- If the pallets are shuffled at random, it takes 10 to 45 seconds for 100,000 slots of five sizes,
+  and lowered limits can take that to a minute.
+- It takes about 35 seconds for 20,000 shuffled slots of 300 sizes, and about 12 for 4,000 that all
+  differ. In that last case, twice the slots take some eight times as long.
+- With hundreds of sizes of slot, a whole warehouse that's one bay out is slow too.
 
 ## How sure it is
 **Proved,** of reading the files and `--outside`:
@@ -188,7 +212,7 @@ code 101 and no report, and it's only tested that this never happens.
   exhaustive search and a plain matching. If any one safe pallet that's moved stayed put, another
   pallet would lose its place. No slot is left empty that would have suited a moved pallet better,
   and only a ring costs an extra move. If each moved pallet has one recorded slot, and all could be in
-  theirs, they are. The list of moves isn't always the shortest possible.
+  theirs, they are.
 - The name of each mismatch, and the list of checks, against plain models.
 - That each Rescan line warns of just the pallets that it names as read, and that are too much for
   the slot.
@@ -205,10 +229,3 @@ code 101 and no report, and it's only tested that this never happens.
   labels with spaces and invisible characters.
 - Printing the plan, by reading the moves, corrections and blocks back, and posting the CSV a row at
   a time. test/size.py also acts on what the built command prints for 20,000 slots.
-
-An ordinary count of 100,000 slots takes under a second, even with as many movements.
-
-Making room in a warehouse that's full and shuffled at random is slower, and the more so the more
-sizes of slot it has. That takes 10 to 45 seconds for 100,000 slots of five sizes, about 35 for
-20,000 slots of 300 sizes, and about 12 for 4,000 slots that all differ. In that last case, twice
-the slots take some eight times as long.
