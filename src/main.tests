@@ -2,23 +2,60 @@
 import random
 import server/scenarios { CommandResult, run_command, start_command }
 
-const slots: [u8] = embed "../example/slots.csv"
-const records: [u8] = embed "../example/records.csv"
-const scan: [u8] = embed "../example/scan.csv"
+const example_slots: [u8] = embed "../example/slots.csv"
+const example_records: [u8] = embed "../example/records.csv"
+const example_scan: [u8] = embed "../example/scan.csv"
 const example_report: [u8] = embed "../example/report.txt"
 
 fn with_example(scene: fn()) {
   scenarios.run(main, autostart: false, () => {
-    scenarios.write_file("slots", slots)
-    scenarios.write_file("records", records)
-    scenarios.write_file("scan", scan)
+    scenarios.write_file("slots", example_slots)
+    scenarios.write_file("records", example_records)
+    scenarios.write_file("scan", example_scan)
     scene()
   })
 }
 
+// Runs the command on the files `slots`, `records` and `scan`. Only `scan` comes with its header,
+// since its columns vary. A `log` is passed as `--movements log`. The `other_logs`, each a name and
+// its rows, are only written, for `options` to name.
+fn run_count(
+  slot_rows: Str,
+  booked: Str,
+  scan: Str,
+  options: Str = "",
+  log: Str? = none,
+  other_logs: [(Str, Str)] = [],
+) -> CommandResult {
+  var result = CommandResult {}
+  scenarios.run(main, autostart: false, () => {
+    slot_columns = "slot,aisle,side,bay,level,max_height_mm,max_weight_kg"
+    scenarios.write_file("slots", "{slot_columns}\n{slot_rows}\n")
+    scenarios.write_file("records", "pallet,slot,height_mm,weight_kg\n{booked}\n")
+    scenarios.write_file("scan", "{scan}\n")
+    for (name, rows) in other_logs { write_log(name, rows) }
+    var command = "slots records scan {options}"
+    if log is some(rows) {
+      write_log("log", rows)
+      command.add(" --movements log")
+    }
+
+    result = run_command(command)
+  })
+
+  result
+}
+
+fn write_log(name: Str, rows: Str) { scenarios.write_file(name, "time,pallet,from,to\n{rows}\n") }
+
+// Returns the rows of slots that stand side by side, from S1 on, and have these weight limits.
+fn one_beam(limits: [Int]) -> Text {
+  List.filled_by(limits.size, at => "S{at + 1},A,L,{at + 1},1,1900,{limits[at]}").join("\n")
+}
+
 test "the example's report" with scenarios {
   with_example(() => {
-    expect run_command("slots records scan")
+    expect run_command(each("slots records scan", "slots records scan --show all"))
       == CommandResult { exit_code: 1, stdout: example_report.utf8_lossy() }
   })
 }
@@ -88,46 +125,16 @@ test "a reader that goes away ends the command with 141" with scenarios {
   })
 }
 
-// Runs the command on a row of slots, from S1 on, that have these weight limits.
-fn run_count(
-  limits: [Int],
-  booked: Str,
-  readings: Str,
-  log: Str? = none,
-  view: Str = "all",
-  outside: [Str] = [],
-  scan_columns: Str = "slot,pallet,time",
-) -> CommandResult {
-  var slots_file = "slot,aisle,side,bay,level,max_height_mm,max_weight_kg\n"
-  for at, limit in limits { slots_file.add("S{at + 1},A,L,{at + 1},1,1900,{limit}\n") }
-
-  var result = CommandResult {}
-  scenarios.run(main, autostart: false, () => {
-    scenarios.write_file("slots", slots_file)
-    scenarios.write_file("records", "pallet,slot,height_mm,weight_kg\n{booked}\n")
-    scenarios.write_file("scan", "{scan_columns}\n{readings}\n")
-    var command = "slots records scan --show {view}"
-    for name in outside { command.add(" --outside '{name}'") }
-    if log is some(rows) {
-      scenarios.write_file("log", "time,pallet,from,to\n{rows}\n")
-      command.add(" --movements log")
-    }
-
-    result = run_command(command)
-  })
-
-  result
-}
-
 test "proper movements during a count leave nothing to do" with scenarios {
   result = run_count(
-    limits: [1200, 1200, 1200, 1200, 1200],
+    slot_rows: one_beam([1200, 1200, 1200, 1200, 1200]),
     booked: """
       P1,S2,1200,500
       P3,S4,1200,500
       P5,S5,1200,500
       """,
-    readings: """
+    scan: """
+      slot,pallet,time
       S1,P1,2027-01-06 09:00:00
       S2,EMPTY,2027-01-06 09:01:00
       S3,P2,2027-01-06 09:02:00
@@ -155,9 +162,10 @@ test "proper movements during a count leave nothing to do" with scenarios {
 
 test "a pallet that was put in the wrong slot during the count is rebooked" with scenarios {
   result = run_count(
-    limits: [1200, 1200, 1200, 1200],
+    slot_rows: one_beam([1200, 1200, 1200, 1200]),
     booked: "P1,S2,1200,500",
-    readings: """
+    scan: """
+      slot,pallet,time
       S1,P1,2027-01-06 09:00:00
       S2,EMPTY,2027-01-06 09:20:00
       S3,P1,2027-01-06 09:21:00
@@ -185,12 +193,13 @@ test "a pallet that was put in the wrong slot during the count is rebooked" with
 
 test "a driver isn't sent to a slot that was filled in the second that it was read" with scenarios {
   result = run_count(
-    limits: [600, 1200, 1200, 1200, 1200],
+    slot_rows: one_beam([600, 1200, 1200, 1200, 1200]),
     booked: """
       P1,S1,1200,900
       P2,S2,1200,500
       """,
-    readings: """
+    scan: """
+      slot,pallet,time
       S1,P1,2027-01-06 09:00:00
       S2,EMPTY,2027-01-06 09:01:00
       S3,P3,2027-01-06 09:02:00
@@ -223,21 +232,22 @@ test "a driver isn't sent to a slot that was filled in the second that it was re
 
 test "a slot is rescanned if the wrong pallet may have been shipped from it" with scenarios {
   result = run_count(
-    limits: [1200, 1200, 1200],
+    slot_rows: one_beam([1200, 1200, 1200]),
     booked: """
       P2,S2,1200,500
       P3,S3,1200,500
       """,
-    readings: """
+    scan: """
+      slot,pallet,time
       S1,P2,2027-01-06 09:00:00
       S2,P1,2027-01-06 09:01:00
       S3,P3,2027-01-06 09:02:00
       """,
+    options: "--show office",
     log: """
       2027-01-06 09:45:00,P1,,
       2027-01-06 09:30:00,P1,S1,
       """,
-    view: "office",
   )
 
   expect result == CommandResult {
@@ -260,12 +270,13 @@ test "a slot is rescanned if the wrong pallet may have been shipped from it" wit
 
 test "a later movement doesn't settle a pallet that was read in two slots" with scenarios {
   result = run_count(
-    limits: [1200, 1200, 1200, 1200],
+    slot_rows: one_beam([1200, 1200, 1200, 1200]),
     booked: """
       P1,S2,1200,500
       P2,S3,1200,500
       """,
-    readings: """
+    scan: """
+      slot,pallet,time
       S1,EMPTY,2027-01-06 09:00:00
       S2,P1,2027-01-06 09:01:00
       S3,P1,2027-01-06 09:02:00
@@ -292,9 +303,10 @@ test "a later movement doesn't settle a pallet that was read in two slots" with 
 test "the CSV blocks overtaken slots that lose a booking, or whose movement doesn't fit"
     with scenarios {
   result = run_count(
-    limits: [1200, 1200, 1200, 1200, 1200],
+    slot_rows: one_beam([1200, 1200, 1200, 1200, 1200]),
     booked: "P1,S2,1200,500",
-    readings: """
+    scan: """
+      slot,pallet,time
       S1,P1,2027-01-06 09:00:00
       S2,EMPTY,2027-01-06 09:01:00
       S3,P1,2027-01-06 09:20:00
@@ -302,12 +314,12 @@ test "the CSV blocks overtaken slots that lose a booking, or whose movement does
       S4,EMPTY,2027-01-06 09:03:00
       S5,EMPTY,2027-01-06 09:04:00
       """,
+    options: "--show csv",
     log: """
       2027-01-06 09:10:00,P1,S1,S2
       2027-01-06 09:30:00,P4,S4,
       2027-01-06 09:40:00,P5,S5,
       """,
-    view: "csv",
   )
 
   expect result == CommandResult {
@@ -325,13 +337,14 @@ test "the CSV blocks overtaken slots that lose a booking, or whose movement does
 
 test "a movement on a day that doesn't exist is refused" with scenarios {
   result = run_count(
-    limits: [1200, 1200, 1200, 1200, 1200],
+    slot_rows: one_beam([1200, 1200, 1200, 1200, 1200]),
     booked: """
       P1,S2,1200,500
       P3,S4,1200,500
       P5,S5,1200,500
       """,
-    readings: """
+    scan: """
+      slot,pallet,time
       S1,P1,2027-01-06 09:00:00
       S2,EMPTY,2027-01-06 09:01:00
       S3,P2,2027-01-06 09:02:00
@@ -353,7 +366,8 @@ test "a movement on a day that doesn't exist is refused" with scenarios {
 }
 
 test "without --movements, a scan's times are ignored" with scenarios {
-  result = run_count(limits: [1200, 1200], booked: "P1,S2,1200,500", readings: """
+  result = run_count(slot_rows: one_beam([1200, 1200]), booked: "P1,S2,1200,500", scan: """
+    slot,pallet,time
     S1,P1,2027-01-06 09:00:00
     S2,EMPTY,morning
     """)
@@ -376,7 +390,7 @@ test "without --movements, a scan's times are ignored" with scenarios {
 
 test "pallets that are booked outside the racks leave nothing to do" with scenarios {
   result = run_count(
-    limits: [1200, 1200, 1200],
+    slot_rows: one_beam([1200, 1200, 1200]),
     booked: """
       P1,S1,1200,500
       P2,DOCK,1200,500
@@ -384,12 +398,12 @@ test "pallets that are booked outside the racks leave nothing to do" with scenar
       P4, STAGE-1 ,,
       P5,S3,1200,500
       """,
-    readings: """
+    scan: """
+      slot,pallet
       S1,P1
       S2,EMPTY
       """,
-    outside: ["DOCK", "STAGE-1", "QUARANTINE", "DOCK"],
-    scan_columns: "slot,pallet",
+    options: "--outside DOCK --outside STAGE-1 --outside QUARANTINE --outside DOCK",
   )
 
   expect result == CommandResult {
@@ -405,7 +419,7 @@ test "pallets that are booked outside the racks leave nothing to do" with scenar
 test "a pallet with no room goes to the floor, and a missing one isn't booked at the dock"
     with scenarios {
   result = run_count(
-    limits: [600, 600, 600],
+    slot_rows: one_beam([600, 600, 600]),
     booked: """
       P1,S1,1200,900
       P2,DOCK,1200,500
@@ -413,13 +427,13 @@ test "a pallet with no room goes to the floor, and a missing one isn't booked at
       P4,S3,1200,500
       P5,DOCK,1200,500
       """,
-    readings: """
+    scan: """
+      slot,pallet
       S1,P1
       S2,EMPTY
       S3,P3
       """,
-    outside: ["DOCK"],
-    scan_columns: "slot,pallet",
+    options: "--outside DOCK",
   )
 
   expect result == CommandResult {
@@ -448,21 +462,20 @@ test "a pallet with no room goes to the floor, and a missing one isn't booked at
 
 test "the CSV has no row for a place outside the racks whose bookings stay" with scenarios {
   result = run_count(
-    limits: [1200, 1200, 1200],
+    slot_rows: one_beam([1200, 1200, 1200]),
     booked: """
       P1,S1,1200,500
       P2,DOCK,1200,500
       P3,STAGE-1,1200,500
       P4,STAGE-1,1200,500
       """,
-    readings: """
+    scan: """
+      slot,pallet
       S1,EMPTY
       S2,P1
       S3,P9
       """,
-    view: "csv",
-    outside: [" STAGE-1 ", "DOCK"],
-    scan_columns: "slot,pallet",
+    options: "--show csv --outside ' STAGE-1 ' --outside DOCK",
   )
 
   expect result == CommandResult {
@@ -479,26 +492,27 @@ test "the CSV has no row for a place outside the racks whose bookings stay" with
 
 test "movements to and from the dock are judged as those with a blank are" with scenarios {
   result = run_count(
-    limits: [1200, 1200, 1200, 1200],
+    slot_rows: one_beam([1200, 1200, 1200, 1200]),
     booked: """
       P1,STAGE-1,1200,500
       P2,S2,1200,500
       P3,DOCK,1200,500
       P4,S4,1200,500
       """,
-    readings: """
+    scan: """
+      slot,pallet,time
       S1,P1,2027-01-06 09:00:00
       S2,EMPTY,2027-01-06 09:01:00
       S3,P9,2027-01-06 09:02:00
       S4,P4,2027-01-06 09:03:00
       """,
+    options: "--outside DOCK --outside STAGE-1",
     log: """
       2027-01-06 09:20:00,P1,S1,DOCK
       2027-01-06 09:30:00,P1,DOCK,STAGE-1
       2027-01-06 09:40:00,P2,DOCK,S2
       2027-01-06 09:50:00,P3,S3,DOCK
       """,
-    outside: ["DOCK", "STAGE-1"],
   )
 
   expect result == CommandResult {
@@ -520,15 +534,14 @@ test "movements to and from the dock are judged as those with a blank are" with 
 
 test "a mistyped place in the records is refused" with scenarios {
   result = run_count(
-    limits: [1200, 1200],
+    slot_rows: one_beam([1200, 1200]),
     booked: """
       P1,S1,1200,500
       P2,DOCK,1200,500
       P3,dock,1200,500
       """,
-    readings: "S1,P1",
-    outside: ["DOCK"],
-    scan_columns: "slot,pallet",
+    scan: "slot,pallet\nS1,P1",
+    options: "--outside DOCK",
   )
 
   expect result == CommandResult {
@@ -539,17 +552,17 @@ test "a mistyped place in the records is refused" with scenarios {
 
 test "a scan of a place outside the racks is refused" with scenarios {
   result = run_count(
-    limits: [1200, 1200],
+    slot_rows: one_beam([1200, 1200]),
     booked: """
       P1,S1,1200,500
       P2,DOCK,1200,500
       """,
-    readings: """
+    scan: """
+      slot,pallet
       S1,P1
       DOCK,P2
       """,
-    outside: ["DOCK"],
-    scan_columns: "slot,pallet",
+    options: "--outside DOCK",
   )
 
   expect result == CommandResult {
@@ -560,11 +573,10 @@ test "a scan of a place outside the racks is refused" with scenarios {
 
 test "a slot can't be given as outside the racks" with scenarios {
   result = run_count(
-    limits: [1200, 1200],
+    slot_rows: one_beam([1200, 1200]),
     booked: "P1,S1,1200,500",
-    readings: "S1,P1",
-    outside: ["DOCK", "S2"],
-    scan_columns: "slot,pallet",
+    scan: "slot,pallet\nS1,P1",
+    options: "--outside DOCK --outside S2",
   )
 
   expect result
@@ -573,14 +585,14 @@ test "a slot can't be given as outside the racks" with scenarios {
 
 test "a place in the log that wasn't given is refused" with scenarios {
   result = run_count(
-    limits: [1200, 1200],
+    slot_rows: one_beam([1200, 1200]),
     booked: "P1,DOCK,1200,500",
-    readings: "S1,P1,2027-01-06 09:00:00",
+    scan: "slot,pallet,time\nS1,P1,2027-01-06 09:00:00",
+    options: "--outside DOCK",
     log: """
       2027-01-06 09:20:00,P1,S1,STAGE-1
       2027-01-06 09:30:00,P1,STAGE-1,DOCK
       """,
-    outside: ["DOCK"],
   )
 
   expect result == CommandResult {
@@ -591,13 +603,13 @@ test "a place in the log that wasn't given is refused" with scenarios {
 
 test "a pallet that's booked at the dock, but found in the racks, is rebooked" with scenarios {
   result = run_count(
-    limits: [1200, 1200],
+    slot_rows: one_beam([1200, 1200]),
     booked: """
       P1,DOCK,1200,500
       P2,DOCK,1200,500
       """,
-    readings: "S1,P1,",
-    outside: ["DOCK"],
+    scan: "slot,pallet,time\nS1,P1,",
+    options: "--outside DOCK",
   )
 
   expect result == CommandResult {
@@ -618,37 +630,15 @@ test "a pallet that's booked at the dock, but found in the racks, is rebooked" w
 
 test "a blank or unprintable --outside is refused, and isn't printed" with scenarios {
   (name, problem) = each(("", "can't be blank"), ("A\u{1b}1", "can't have control characters"))
-  expect run_count(limits: [1200], booked: "", readings: "", outside: [name])
+  expect run_count(one_beam([1200]), booked: "", scan: "slot,pallet", options: "--outside '{name}'")
     == CommandResult { exit_code: 2, stderr: "pallets: --outside {problem}\n" }
 }
 
-// Runs the command on the files `slots`, `records` and `scan`, and any `logs`, given their rows.
-fn run_on(
-  slot_rows: Str,
-  booked: Str,
-  readings: Str,
-  options: Str = "",
-  logs: [(Str, Str)] = [],
-) -> CommandResult {
-  scan_columns = if logs.is_empty() { "slot,pallet" } else { "slot,pallet,time" }
-  var result = CommandResult {}
-  scenarios.run(main, autostart: false, () => {
-    slot_columns = "slot,aisle,side,bay,level,max_height_mm,max_weight_kg"
-    scenarios.write_file("slots", "{slot_columns}\n{slot_rows}\n")
-    scenarios.write_file("records", "pallet,slot,height_mm,weight_kg\n{booked}\n")
-    scenarios.write_file("scan", "{scan_columns}\n{readings}\n")
-    for (name, rows) in logs { scenarios.write_file(name, "time,pallet,from,to\n{rows}\n") }
-    result = run_command("slots records scan {options}")
-  })
-
-  result
-}
-
 test "a pallet with no measures comes out of a closed slot" with scenarios {
-  result = run_on(
+  result = run_count(
     slot_rows: "S1,A,L,1,1,0,0\nS2,A,L,2,1,1900,1200",
     booked: "P1,S1,,",
-    readings: "S1,P1\nS2,EMPTY",
+    scan: "slot,pallet\nS1,P1\nS2,EMPTY",
   )
 
   expect result == CommandResult {
@@ -671,7 +661,7 @@ test "a pallet with no measures comes out of a closed slot" with scenarios {
 }
 
 test "either limit closes a slot, scanned or not, but an unrecorded pallet stays" with scenarios {
-  result = run_on(
+  result = run_count(
     slot_rows: """
       S1,A,L,1,1,1900,0
       S2,A,L,2,1,0,0
@@ -684,7 +674,8 @@ test "either limit closes a slot, scanned or not, but an unrecorded pallet stays
       P2,S4,,900
       P3,S3,,500
       """,
-    readings: """
+    scan: """
+      slot,pallet
       S1,P1
       S2,P2
       S4,EMPTY
@@ -723,12 +714,15 @@ test "either limit closes a slot, scanned or not, but an unrecorded pallet stays
 }
 
 test "a second log is refused, and not used in place of the first" with scenarios {
-  result = run_on(
-    slot_rows: "S1,A,L,1,1,1900,1200\nS2,A,L,2,1,1900,1200\nS3,A,L,3,1,1900,1200",
+  result = run_count(
+    slot_rows: one_beam([1200, 1200, 1200]),
     booked: "P1,S2,1200,500",
-    readings: "S3,P1,2027-01-06 09:00:00",
+    scan: "slot,pallet,time\nS3,P1,2027-01-06 09:00:00",
     options: "--movements a.csv --movements b.csv",
-    logs: [("a.csv", "2027-01-06 09:10:00,P1,S3,S2"), ("b.csv", "2027-01-06 09:20:00,P2,S1,")],
+    other_logs: [
+      ("a.csv", "2027-01-06 09:10:00,P1,S3,S2"),
+      ("b.csv", "2027-01-06 09:20:00,P2,S1,"),
+    ],
   )
 
   expect result.exit_code == 2 and result.stdout == "" and result.stderr.contains("--movements")
@@ -745,12 +739,12 @@ test "of any mix of options, just those with more than one log are refused" (see
   for _ in 0..rng.below(4) { options.push(other_options[rng.below(other_options.size)]) }
   rng.shuffle(edit options)
 
-  result = run_on(
-    slot_rows: "S1,A,L,1,1,1900,1200",
+  result = run_count(
+    slot_rows: one_beam([1200]),
     booked: "P1,S1,1200,500",
-    readings: "S1,P1,2027-01-06 09:00:00",
+    scan: "slot,pallet,time\nS1,P1,2027-01-06 09:00:00",
     options: options.join(" "),
-    logs: [("a.csv", ""), ("b.csv", "")],
+    other_logs: [("a.csv", ""), ("b.csv", "")],
   )
 
   if log_count > 1 {
@@ -768,10 +762,10 @@ test "of several views, the last is shown" with scenarios {
 }
 
 test "a pallet that's too heavy for both slots that it was read in is warned of" with scenarios {
-  result = run_on(
-    slot_rows: "S1,A,L,1,1,1900,600\nS2,A,L,2,1,1900,600\nS3,A,L,3,1,1900,1200",
+  result = run_count(
+    slot_rows: one_beam([600, 600, 1200]),
     booked: "P1,S3,1200,900",
-    readings: "S1,P1\nS2,P1\nS3,EMPTY",
+    scan: "slot,pallet\nS1,P1\nS2,P1\nS3,EMPTY",
   )
 
   expect result == CommandResult {
@@ -797,7 +791,7 @@ test "a pallet that's too heavy for both slots that it was read in is warned of"
 }
 
 test "rescans for several readings, and for a movement that doesn't fit, warn too" with scenarios {
-  result = run_on(
+  result = run_count(
     slot_rows: """
       S1,A,L,1,1,1500,600
       S2,A,L,2,1,1000,1200
@@ -811,14 +805,14 @@ test "rescans for several readings, and for a movement that doesn't fit, warn to
       P3,S4,1200,500
       P4,S5,1800,700
       """,
-    readings: """
+    scan: """
+      slot,pallet,time
       S1,P4,2027-01-06 09:00:00
       S1,P2,2027-01-06 09:01:00
       S1,P1,2027-01-06 09:02:00
       S2,P3,2027-01-06 09:03:00
       """,
-    options: "--movements log",
-    logs: [("log", "2027-01-06 09:30:00,P7,S2,")],
+    log: "2027-01-06 09:30:00,P7,S2,",
   )
 
   expect result == CommandResult {
@@ -840,23 +834,22 @@ test "rescans for several readings, and for a movement that doesn't fit, warn to
 }
 
 test "a scan with no readings is refused, with or without a log" with scenarios {
-  (options, logs, readings) = each(
-    ("--show csv", List<(Str, Str)>(), each("", "S1,\nS2,")),
-    ("--movements log", [("log", "")], each("", "S1,,\nS2,,2027-01-06 09:00:00")),
+  (options, log, columns, rows) = each(
+    ("--show csv", none, "slot,pallet", each("", "S1,\nS2,")),
+    ("", some(""), "slot,pallet,time", each("", "S1,,\nS2,,2027-01-06 09:00:00")),
   )
 
-  slot_rows = "S1,A,L,1,1,1900,1200\nS2,A,L,2,1,1900,1200"
-  expect run_on(slot_rows, "P1,S1,1200,500", readings, options, logs)
+  scan = "{columns}\n{rows}"
+  expect run_count(one_beam([1200, 1200]), "P1,S1,1200,500", scan, options, log)
     == CommandResult { exit_code: 2, stderr: "pallets: scan: there are no readings\n" }
 }
 
 test "EMPTY is a reading, even if it's set aside" with scenarios {
-  result = run_on(
-    slot_rows: "S1,A,L,1,1,1900,1200\nS2,A,L,2,1,1900,1200",
+  result = run_count(
+    slot_rows: one_beam([1200, 1200]),
     booked: "P1,S2,1200,500",
-    readings: "S2,EMPTY,2027-01-06 09:00:00",
-    options: "--movements log",
-    logs: [("log", "2027-01-06 09:10:00,P1,,S2")],
+    scan: "slot,pallet,time\nS2,EMPTY,2027-01-06 09:00:00",
+    log: "2027-01-06 09:10:00,P1,,S2",
   )
 
   expect result == CommandResult {
@@ -870,16 +863,16 @@ test "EMPTY is a reading, even if it's set aside" with scenarios {
 }
 
 test "readings that are all in doubt are still readings" with scenarios {
-  result = run_on(slot_rows: "S1,A,L,1,1,1900,1200", booked: "", readings: "S1,P1\nS1,EMPTY")
+  result = run_count(one_beam([1200]), booked: "", scan: "slot,pallet\nS1,P1\nS1,EMPTY")
   expect result.exit_code == 1 and result.stdout.contains("Rescan S1")
 }
 
 test "a swap is undone, and the overloaded pallet that has no good booking goes to the floor"
     with scenarios {
-  result = run_on(
+  result = run_count(
     slot_rows: "S1,A,L,1,2,1900,600\nS2,A,L,2,2,1900,600\nS3,A,L,2,1,1900,1200",
     booked: "P1,S1,1200,900\nP2,S3,1200,900\nP3,S2,1200,500",
-    readings: "S1,P1\nS2,P2\nS3,P3",
+    scan: "slot,pallet\nS1,P1\nS2,P2\nS3,P3",
     options: "--show office",
   )
 
