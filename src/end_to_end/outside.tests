@@ -100,3 +100,42 @@ test "a pallet that's booked at the dock, but found in the racks, is rebooked" w
       """,
   }
 }
+
+test "a pallet that isn't found keeps one booking outside the racks, but not two" with scenarios {
+  result = run_count(
+    slot_rows: one_beam([1200, 1200, 1200]),
+    booked: """
+      P1,DOCK,1200,500
+      P1,S1,1200,500
+      P2,DOCK,1200,500
+      P2,STAGE-1,1200,500
+      P3,DOCK,1200,500
+      """,
+    scan: "slot,pallet\nS2,P3\nS3,EMPTY",
+    options: "--outside DOCK --outside STAGE-1",
+  )
+
+  expect result == CommandResult {
+    exit_code: 1,
+    stdout: """
+      The scan shows what is in 2 of 3 slots.
+      To do: 0 moves, 3 corrections, 1 slot to block, 2 checks.
+
+      WHAT HAPPENED
+        Elsewhere  P3  booked in DOCK  found in S2
+
+      OFFICE: block these slots until they have been checked
+        S1  isn't known to be empty
+
+      OFFICE: post these corrections together, after any moves
+        P1  from DOCK and S1       to DOCK
+        P2  from DOCK and STAGE-1  to no location
+        P3  from DOCK              to S2
+
+      CHECK: go and look
+        Scan S1  it loses a booking, but wasn't scanned
+        Find P2  it was booked in DOCK and STAGE-1
+
+      """,
+  }
+}

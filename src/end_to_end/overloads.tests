@@ -174,3 +174,54 @@ test "rescans for several readings, and for a movement that doesn't fit, warn to
       """,
   }
 }
+
+test "a safe pallet makes room, while the overloaded one waits on the floor" with scenarios {
+  result = run_count(
+    slot_rows: "S1,A,L,1,1,1900,1200\nS2,A,L,1,2,1500,600",
+    booked: "P1,S1,1800,900\nP2,S2,1200,500",
+    scan: "slot,pallet\nS1,P2\nS2,P1",
+    options: "--show drivers",
+  )
+
+  expect result == CommandResult {
+    exit_code: 1,
+    stdout: """
+      DRIVERS: make these moves, in this order
+        1.  P1  from S2         to the floor  too heavy (900 kg, limit 600 kg) and too tall (1800 mm, limit 1500 mm); set it down for now
+        2.  P2  from S1         to S2         makes room
+        3.  P1  from the floor  to S1         was set down earlier
+
+      """,
+  }
+}
+
+test "a pallet goes to the nearest slot that was read as empty" with scenarios {
+  result = run_count(
+    slot_rows: """
+      S1,A,L,5,2,1900,600
+      S2,B,L,5,2,1900,1200
+      S3,A,L,8,2,1900,1200
+      S4,A,R,4,1,1900,1200
+      S5,A,L,5,1,1900,1200
+      """,
+    booked: "P1,S1,1200,900",
+    scan: """
+      slot,pallet
+      S1,P1
+      S2,EMPTY
+      S3,EMPTY
+      S4,EMPTY
+      """,
+    options: "--show drivers --show csv",
+  )
+
+  expect result == CommandResult {
+    exit_code: 1,
+    stdout: """
+      action,slot,pallet,after_move
+      unbook,S1,P1,1
+      book,S4,P1,1
+
+      """,
+  }
+}

@@ -33,6 +33,19 @@ test "a damaged file is refused or reported on, and never crashes the command" (
   })
 }
 
+test "two slots at one position are refused" with scenarios {
+  result = run_count(
+    slot_rows: "S1,A,L,1,1,1900,1200\nS2,A,left,1,1,1900,1200",
+    booked: "P1,S1,1200,500",
+    scan: "slot,pallet\nS1,P1",
+  )
+
+  expect result == CommandResult {
+    exit_code: 2,
+    stderr: "pallets: slots: line 3: slots S1 and S2 have the same aisle, side, bay and level\n",
+  }
+}
+
 test "a movement on a day that doesn't exist is refused" with scenarios {
   result = run_count(
     slot_rows: one_beam([1200, 1200, 1200, 1200, 1200]),

@@ -91,3 +91,14 @@ test "the CSV has no row for a place outside the racks whose bookings stay" with
       """,
   }
 }
+
+test "drivers aren't shown a check, though it counts as work to do" with scenarios {
+  result = run_count(
+    slot_rows: one_beam([600, 1200]),
+    booked: "P1,S1,1200,900",
+    scan: "slot,pallet\nS1,\nS2,EMPTY",
+    options: "--show drivers",
+  )
+
+  expect result == CommandResult { exit_code: 1, stdout: "No pallet has to move.\n" }
+}
