@@ -1,19 +1,9 @@
 // Chooses where to take the pallets that can't stay where they are.
+import ./movers { Mover, is_within, mover_at }
 import ./moves { Destinations }
+import ./picking
 import ./racks { Racks }
-import ./warehouse { Limits, PalletId, Place, Slot, SlotId, Warehouse }
-
-// A measured pallet that may be moved. `needs` is the least that a slot has to allow, rounded up to
-// the warehouse's sizes of slot, and `homes` are the slots that it's booked in. One that
-// `is_safe` where it stands only moves to make room.
-data Mover {
-  pallet: PalletId,
-  from: SlotId,
-  place: Place,
-  needs: Limits,
-  homes: List<SlotId>,
-  is_safe: Bool,
-}
+import ./warehouse { Limits, PalletId, Slot, SlotId, Warehouse }
 
 data Given { slot: Slot, to: Mover }
 
@@ -90,98 +80,6 @@ fn safe_strays(warehouse: Warehouse, racks: Racks, sizes: [Limits]) -> List<Give
   })
 }
 
-// Returns none if no slot is known to hold the pallet, as when it lacks a measure.
-fn mover_at(from: SlotId, pallet: PalletId, warehouse: Warehouse, sizes: [Limits]) -> Mover? {
-  record = try warehouse.records.get(pallet)
-  measures = Limits { height: try record.load.height, weight: try record.load.weight }
-  needs = try rounded_up(measures, sizes)
-  is_safe = warehouse.can_hold(from, pallet)
-  Mover { pallet, from, place: warehouse.place(from), needs, homes: record.booked, is_safe }
-}
-
-// Returns the most that a pallet could measure and still fit the same sizes of slot, or none if it
-// fits none. Pallets that fit the same slots then have the same needs, so a search tries only one.
-fn rounded_up(measures: Limits, sizes: [Limits]) -> Limits? {
-  claim every size in sizes {
-    is_within(measures, size) == (result is some(needs) and is_within(needs, size))
-  }
-
-  var rounded: Limits? = none
-  for size in sizes {
-    invariant if rounded is some(needs) { is_within(measures, needs) }
-
-    if not is_within(measures, size) { continue }
-    least = rounded else size
-    rounded = Limits {
-      height: min(least.height, size.height),
-      weight: min(least.weight, size.weight),
-    }
-  }
-
-  rounded
-}
-
-fn is_within(needs: Limits, limits: Limits) -> Bool {
-  needs.height <= limits.height and needs.weight <= limits.weight
-}
-
-// Changing aisles takes longest, then driving along one, then lifting, then turning around.
-type Distance = (Int, Int, Int, Bool)
-
-fn distance(from: Place, to: Place) -> Distance {
-  aisles = (to.aisle - from.aisle).abs()
-  bays = (Int(to.bay) - Int(from.bay)).abs()
-  levels = (Int(to.level) - Int(from.level)).abs()
-  (aisles, bays, levels, to.side != from.side)
-}
-
-// The rule in NOTES.md: by aisle, then bay, then level, and last by staying on the same side.
-spec fn is_nearer(from: Place, one: Place, other: Place) -> Bool {
-  if gap(from.aisle, one.aisle) != gap(from.aisle, other.aisle) {
-    gap(from.aisle, one.aisle) < gap(from.aisle, other.aisle)
-  } else if gap(from.bay, one.bay) != gap(from.bay, other.bay) {
-    gap(from.bay, one.bay) < gap(from.bay, other.bay)
-  } else if gap(from.level, one.level) != gap(from.level, other.level) {
-    gap(from.level, one.level) < gap(from.level, other.level)
-  } else {
-    one.side == from.side and other.side != from.side
-  }
-}
-
-spec fn gap(one: Int, other: Int) -> Int { max(one - other, other - one) }
-
-spec fn Allocation.has_free(self, id: SlotId, mover: Mover) -> Bool {
-  @free.get(id) is some(slot)
-    and mover.needs.height <= slot.limits.height
-    and mover.needs.weight <= slot.limits.weight
-}
-
-fn Allocation.free_home(self, mover: Mover) -> SlotId? {
-  mover.homes.first_where(home => {
-    @free.get(home) is some(slot) and is_within(mover.needs, slot.limits)
-  })
-}
-
-fn Allocation.best_free(self, mover: Mover) -> SlotId? {
-  // It finds a free slot that can hold the pallet, if there is one.
-  claim if result is some(best) {
-    @has_free(best, mover)
-  } else {
-    every id: SlotId { not @has_free(id, mover) }
-  }
-
-  // That's a recorded slot, or else none of those will do and no other slot is nearer.
-  claim if result is some(best) and not mover.homes.has(best) {
-    every id, slot in @free {
-      if @has_free(id, mover) {
-        not mover.homes.has(id) and not is_nearer(mover.place, slot.place, @free[best].place)
-      }
-    }
-  }
-
-  @free_home(mover) else nearest(mover, @free, slot => slot, _ => true)
-}
-
 // Returns the best slot to take from another pallet, leaving out those that aren't worth trying.
 fn Allocation.best_given(self, mover: Mover, tried: Tried) -> SlotId? {
   home = mover.homes.first_where(slot => {
@@ -190,59 +88,8 @@ fn Allocation.best_given(self, mover: Mover, tried: Tried) -> SlotId? {
       and not tried.rules_out(given.to)
   })
 
-  home else nearest(mover, @given, given => given.slot, given => not tried.rules_out(given.to))
-}
-
-// Returns the nearest slot that can hold the pallet, of those that are on offer.
-fn nearest<T>(
-  mover: Mover,
-  candidates: Map<SlotId, T>,
-  slot_of: fn(T) -> Slot,
-  is_offered: fn(T) -> Bool,
-) -> SlotId? {
-  claim if result is some(id) {
-    candidates.get(id) is some(found)
-      and is_offered(found)
-      and is_within(mover.needs, slot_of(found).limits)
-  }
-
-  claim every _, other in candidates {
-    if is_offered(other) and is_within(mover.needs, slot_of(other).limits) {
-      result is some(id)
-        and not is_nearer(mover.place, slot_of(other).place, slot_of(candidates[id]).place)
-    }
-  }
-
-  var best: (Size, Distance)? = none
-  for at in 0..candidates.size {
-    invariant if best is some((position, least)) {
-      position < at
-        and is_offered(candidates.value_at(position))
-        and is_within(mover.needs, slot_of(candidates.value_at(position)).limits)
-        and least == distance(mover.place, slot_of(candidates.value_at(position)).place)
-    }
-
-    invariant every done in 0..at {
-      other = candidates.value_at(done)
-      if is_offered(other) and is_within(mover.needs, slot_of(other).limits) {
-        best is some((position, _))
-          and not is_nearer(
-            mover.place,
-            slot_of(other).place,
-            slot_of(candidates.value_at(position)).place,
-          )
-      }
-    }
-
-    // Distance goes first, since it's the quickest way to rule out most slots.
-    candidate = candidates.value_at(at)
-    slot = slot_of(candidate)
-    away = distance(mover.place, slot.place)
-    if best is some((_, least)) and least <= away { continue }
-    if is_within(mover.needs, slot.limits) and is_offered(candidate) { best = (at, away) }
-  }
-
-  candidates.key_at((try best).0)
+  home
+    else picking.nearest(mover, @given, given => given.slot, given => not tried.rules_out(given.to))
 }
 
 // Gives the pallet a slot that's free, or takes one from another pallet.
@@ -260,7 +107,7 @@ fn Allocation.release(edit self, slot: SlotId) {
 }
 
 fn Allocation.send_home(edit self, mover: Mover) -> Bool {
-  home = @free_home(mover) else return false
+  home = picking.free_home(mover, @free) else return false
   @give(home, mover)
   true
 }
@@ -289,7 +136,7 @@ fn Allocation.lost_home(self, mover: Mover) -> SlotId? {
   mover.homes.first_where(home => {
     @given.get(home) is some(given)
       and is_within(mover.needs, given.slot.limits)
-      and not given.to.is_safe
+      and not given.to.is_helper
       and not given.to.homes.has(home)
   })
 }
@@ -305,7 +152,7 @@ fn Allocation.restore_homes(edit self, movers: [Mover], edit waiting: List<Mover
   }
 
   // These all take their turns again, and this time the slots that were cleared are free.
-  contested = @given.filter((_, given) => not given.to.is_safe and reached.rules_out(given.to))
+  contested = @given.filter((_, given) => not given.to.is_helper and reached.rules_out(given.to))
   for slot, given in contested {
     rivals.add(given.to.pallet)
     @release(slot)
@@ -388,14 +235,16 @@ data Link { mover: Mover, gives_up: (SlotId, Size)? }
 fn Allocation.send(edit self, mover: Mover, edit tried: Tried) -> Bool {
   if tried.rules_out(mover) { return false }
   tried.add(mover)
-  var links: List<Link> = [Link { mover, gives_up: none }], end = @best_free(mover), at = 0
+  var links: List<Link> = [Link { mover, gives_up: none }]
+  var end = picking.best_free(mover, @free)
+  var at = 0
   while end is none {
     seeker = links.get(at) else return false
     if @best_given(seeker.mover, tried) is some(slot) {
       holder = @given[slot].to
       tried.add(holder)
       links.push(Link { mover: holder, gives_up: (slot, at) })
-      end = @best_free(holder)
+      end = picking.best_free(holder, @free)
     } else {
       at += 1
     }
