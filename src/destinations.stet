@@ -1,14 +1,9 @@
 // Chooses where to take the pallets that can't stay where they are.
+import ./allocation { Allocation, Given, Reached }
 import ./movers { Mover, is_within, mover_at }
 import ./moves { Destinations }
-import ./picking
 import ./racks { Racks }
 import ./warehouse { Limits, PalletId, Slot, SlotId, Warehouse }
-
-data Given { slot: Slot, to: Mover }
-
-// The slots that a pallet may be sent to, and who has been given each so far.
-type Allocation { free: Map<SlotId, Slot> = Map(), given: Map<SlotId, Given> = Map() }
 
 // A pallet that's too much for its slot goes back to its recorded one if it can, since its record
 // then stays as it is. Failing that it goes to the nearest that can hold it, if need be by
@@ -27,22 +22,20 @@ pub fn choose(warehouse: Warehouse, racks: Racks) -> Destinations {
     }
   }
 
-  var allocation = Allocation { free }, waiting = copy movers
-  allocation.place(edit waiting)
+  var allocation = Allocation { free }
+  allocation.place(movers)
 
   // Only now are safe pallets considered, since each one that moves makes the list longer.
-  if not waiting.is_empty() {
-    var helpers = allocation.needed_strays(safe_strays(warehouse, racks, sizes), edit waiting)
+  if not allocation.left_out.is_empty() {
+    var helpers = needed_strays(edit allocation, safe_strays(warehouse, racks, sizes))
     loop {
       // Those that have to move after all have a claim to their recorded slots too, so start again.
-      left_out = Set.of(waiting.map(mover => mover.pallet))
-      placed = movers.filter(mover => not left_out.has(mover.pallet))
-      allocation = Allocation.with_helpers(free, placed, helpers)
-      if waiting.all(mover => allocation.lost_home(mover) is none) { break }
+      allocation = with_helpers(free, movers, allocation.left_out, helpers)
+      if allocation.left_out.all(mover => lost_home(allocation, mover) is none) { break }
 
       // This changes who is left out, and those that now have a slot may need fewer helpers.
-      allocation.restore_homes(movers, edit waiting)
-      needed = allocation.put_back_spare(helpers)
+      restore_homes(edit allocation, movers)
+      needed = put_back_spare(edit allocation, helpers)
       if needed.size == helpers.size { break }
       helpers = needed
     }
@@ -54,19 +47,23 @@ pub fn choose(warehouse: Warehouse, racks: Racks) -> Destinations {
 }
 
 // Places pallets that there's known to be room for, once the helpers have left their slots.
-fn Allocation.with_helpers(
+fn with_helpers(
   free: Map<SlotId, Slot>,
-  take movers: List<Mover>,
+  movers: [Mover],
+  take left_out: List<Mover>,
   helpers: [Given],
 ) -> Allocation {
-  var allocation = Allocation { free }, waiting = movers
+  without_room = Set.of(left_out.map(mover => mover.pallet))
+  var allocation = Allocation { free }
+  var waiting = movers.filter(mover => not without_room.has(mover.pallet))
   for helper in helpers {
     allocation.free[helper.to.from] = helper.slot
     waiting.push(helper.to)
   }
 
-  allocation.place(edit waiting)
-  if not waiting.is_empty() { panic("the trial found room for all of these") }
+  allocation.place(waiting)
+  if not allocation.left_out.is_empty() { panic("the trial found room for all of these") }
+  allocation.left_out = left_out
   allocation
 }
 
@@ -80,181 +77,80 @@ fn safe_strays(warehouse: Warehouse, racks: Racks, sizes: [Limits]) -> List<Give
   })
 }
 
-// Returns the best slot to take from another pallet, leaving out those that aren't worth trying.
-fn Allocation.best_given(self, mover: Mover, tried: Tried) -> SlotId? {
-  home = mover.homes.first_where(slot => {
-    @given.get(slot) is some(given)
-      and is_within(mover.needs, given.slot.limits)
-      and not tried.rules_out(given.to)
-  })
-
-  home
-    else picking.nearest(mover, @given, given => given.slot, given => not tried.rules_out(given.to))
-}
-
-// Gives the pallet a slot that's free, or takes one from another pallet.
-fn Allocation.give(edit self, slot: SlotId, mover: Mover) {
-  if @free.swap_remove(slot) is some(free) {
-    @given[slot] = Given { slot: free, to: mover }
-  } else {
-    @given[slot].to = mover
-  }
-}
-
-fn Allocation.release(edit self, slot: SlotId) {
-  @free[slot] = @given[slot].slot
-  @given.swap_remove(slot)
-}
-
-fn Allocation.send_home(edit self, mover: Mover) -> Bool {
-  home = picking.free_home(mover, @free) else return false
-  @give(home, mover)
-  true
-}
-
-// Gives out the recorded slots first. Leaves in `waiting` the pallets that there's no room for.
-fn Allocation.place(edit self, edit waiting: List<Mover>) {
-  waiting.retain(mover => not @send_home(mover))
-  @send_all(edit waiting)
-}
-
-// Leaves in `waiting` the pallets for which no room can be made.
-fn Allocation.send_all(edit self, edit waiting: List<Mover>) {
-  // Free slots only get fewer, so what one search fails to place, later ones needn't try.
-  var hopeless = Tried {}
-  waiting.retain(mover => {
-    var tried = copy hopeless
-    is_sent = @send(mover, edit tried)
-    if not is_sent { hopeless = tried }
-    not is_sent
-  })
-}
-
 // Returns a recorded slot that can hold the pallet, but was given to an overloaded one that isn't
 // booked there.
-fn Allocation.lost_home(self, mover: Mover) -> SlotId? {
+fn lost_home(allocation: Allocation, mover: Mover) -> SlotId? {
   mover.homes.first_where(home => {
-    @given.get(home) is some(given)
+    allocation.given.get(home) is some(given)
       and is_within(mover.needs, given.slot.limits)
       and not given.to.is_helper
       and not given.to.homes.has(home)
   })
 }
 
-// Changes which pallets are in `waiting`, but not how many, so that none of them has lost its home.
+// Changes which pallets are left out, but not how many, so that none of them has lost its home.
 // `movers` are all of the overloaded pallets, in the order of their turns.
-fn Allocation.restore_homes(edit self, movers: [Mover], edit waiting: List<Mover>) {
+fn restore_homes(edit allocation: Allocation, movers: [Mover]) {
   // A search that fails reaches every pallet that competes for the same room.
-  var rivals = Set<PalletId>(), reached = Tried {}
-  for mover in waiting.filter(mover => @lost_home(mover) is not none) {
-    if @send(mover, edit reached) { panic("the trial found no room for this one") }
+  var rivals = Set<PalletId>(), reached = Reached()
+  for mover in allocation.left_out.filter(mover => lost_home(allocation, mover) is not none) {
+    if allocation.send(mover, edit reached) { panic("the trial found no room for this one") }
     rivals.add(mover.pallet)
   }
 
   // These all take their turns again, and this time the slots that were cleared are free.
-  contested = @given.filter((_, given) => not given.to.is_helper and reached.rules_out(given.to))
+  contested =
+    allocation.given.filter((_, given) => not given.to.is_helper and reached.covers(given.to))
   for slot, given in contested {
     rivals.add(given.to.pallet)
-    @release(slot)
+    allocation.release(slot)
   }
 
-  var in_turn = movers.filter(mover => rivals.has(mover.pallet))
-  @place(edit in_turn)
-  waiting = waiting.filter(mover => not rivals.has(mover.pallet)) + in_turn
+  allocation.left_out.retain(mover => not rivals.has(mover.pallet))
+  allocation.place(movers.filter(mover => rivals.has(mover.pallet)))
 
   // That misses a home that was still taken as the turns began, and changed hands during them.
-  for edit mover in waiting {
-    while @lost_home(mover) is some(home) { swap(edit mover, edit @given[home].to) }
+  for at in 0..allocation.left_out.size {
+    while lost_home(allocation, allocation.left_out[at]) is some(home) {
+      swap(edit allocation.left_out[at], edit allocation.given[home].to)
+    }
   }
 }
 
 // Returns strays that make as much room as all of them could, and of which none can be spared. A
 // search may displace one that it could have done without, or that a later search makes needless.
-// So this makes room in a trial, and then puts back each stray that it can. It leaves in `waiting`
-// the pallets that there's still no room for.
-fn Allocation.needed_strays(self, strays: [Given], edit waiting: List<Mover>) -> List<Given> {
-  var trial = copy self
+// So this makes room in a trial, and then puts back each stray that it can.
+fn needed_strays(edit trial: Allocation, strays: [Given]) -> List<Given> {
   for stray in strays { trial.given[stray.to.from] = stray }
-  trial.send_all(edit waiting)
+  trial.send_all(replace(edit trial.left_out, []))
   trial.given.retain((slot, given) => slot != given.to.from)
-  trial.put_back_spare(strays.filter(stray => trial.given.has(stray.to.from)))
+  put_back_spare(edit trial, strays.filter(stray => trial.given.has(stray.to.from)))
 }
 
 // Puts back each of these strays that can be spared, and returns the others.
-fn Allocation.put_back_spare(edit self, displaced: [Given]) -> List<Given> {
+fn put_back_spare(edit allocation: Allocation, displaced: [Given]) -> List<Given> {
   // A search that fails has found sizes of slot of which there are none to spare. That stays true.
-  var shortages = List<Tried>()
+  var shortages = List<Reached>()
   displaced.filter(stray => {
-    if shortages.any(shortage => shortage.is_eased_by(stray)) { return true }
-    var tried = Tried {}
-    if @put_back(stray.to, edit tried) { return false }
-    shortages.push(tried)
+    if shortages.any(shortage => shortage.leads_to(stray.slot, stray.to)) { return true }
+    var reached = Reached()
+    if put_back(edit allocation, stray.to, edit reached) { return false }
+    shortages.push(reached)
     true
   })
 }
 
 // Takes the stray and its slot out of the allocation. Returns false, and changes nothing, if no
 // other room can be made for the pallet that was given that slot.
-fn Allocation.put_back(edit self, stray: Mover, edit tried: Tried) -> Bool {
-  [taken] = @given.filter((_, given) => given.to.pallet == stray.pallet).keys()
+fn put_back(edit allocation: Allocation, stray: Mover, edit reached: Reached) -> Bool {
+  [taken] = allocation.given.filter((_, given) => given.to.pallet == stray.pallet).keys()
     else panic("a displaced stray has one slot")
-  @release(taken)
-  @free.swap_remove(stray.from)
-  evicted = @given.swap_remove(stray.from) else return true
-  if @send(evicted.to, edit tried) { return true }
+  allocation.release(taken)
+  allocation.free.swap_remove(stray.from)
+  evicted = allocation.given.swap_remove(stray.from) else return true
+  if allocation.send(evicted.to, edit reached) { return true }
 
-  @give(taken, stray)
-  @given[stray.from] = evicted
+  allocation.give(taken, stray)
+  allocation.given[stray.from] = evicted
   false
-}
-
-// The needs of the pallets that a search has reached. One that needs at least as much as any of
-// them fits no slot that they don't, so it can't lead anywhere new.
-type Tried { least_needs: List<Limits> = [] }
-
-fn Tried.rules_out(self, mover: Mover) -> Bool {
-  @least_needs.any(needs => is_within(needs, mover.needs))
-}
-
-// Whether the stray's slot suits one of these pallets, while it could do with one that doesn't.
-fn Tried.is_eased_by(self, stray: Given) -> Bool {
-  @least_needs.any(needs => is_within(needs, stray.slot.limits)) and not @rules_out(stray.to)
-}
-
-fn Tried.add(edit self, mover: Mover) {
-  @least_needs.retain(needs => not is_within(mover.needs, needs))
-  @least_needs.push(mover.needs)
-}
-
-// A pallet that a search has reached. Unless it's the first, it would give up a slot to the pallet
-// at an earlier position in the search.
-data Link { mover: Mover, gives_up: (SlotId, Size)? }
-
-// Searches breadth first for a chain in which each pallet takes the next one's slot, and the last
-// takes a free one. It's usually just the one pallet. Returns false if there's no such chain.
-fn Allocation.send(edit self, mover: Mover, edit tried: Tried) -> Bool {
-  if tried.rules_out(mover) { return false }
-  tried.add(mover)
-  var links: List<Link> = [Link { mover, gives_up: none }]
-  var end = picking.best_free(mover, @free)
-  var at = 0
-  while end is none {
-    seeker = links.get(at) else return false
-    if @best_given(seeker.mover, tried) is some(slot) {
-      holder = @given[slot].to
-      tried.add(holder)
-      links.push(Link { mover: holder, gives_up: (slot, at) })
-      end = picking.best_free(holder, @free)
-    } else {
-      at += 1
-    }
-  }
-
-  var step = end.map(slot => (slot, links.size - 1))
-  while step is some((slot, taker)) {
-    @give(slot, links[taker].mover)
-    step = links[taker].gives_up
-  }
-
-  true
 }

@@ -113,10 +113,10 @@ test "a stray that's put back leaves no one else its slot, even if that had beco
   warehouse = sketch.warehouse("=a")
   stray =
     mover_at("AL10", "a", warehouse, [warehouse.slot("AL10").limits]) else panic("it's measured")
-  var allocation = Allocation {}, tried = Tried {}
+  var allocation = Allocation {}, reached = Reached()
   for slot in [SlotId("AL10"), SlotId("AL20")] { allocation.free[slot] = warehouse.slot(slot) }
   allocation.give("AL20", stray)
-  expect allocation.put_back(stray, edit tried)
+  expect put_back(edit allocation, stray, edit reached)
   expect allocation.free.keys() == ["AL20"] and allocation.given.is_empty()
 }
 
