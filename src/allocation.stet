@@ -98,6 +98,26 @@ fn Allocation.best_given(self, mover: Mover, reached: Reached) -> SlotId? {
     else picking.nearest(mover, @given, given => given.slot, given => not reached.covers(given.to))
 }
 
+// Returns all that chains from these pallets could reach, which is who competes with them for room.
+pub fn Allocation.reach_of(self, movers: [Mover]) -> Reached {
+  var reached = Reached(), has_grown = true
+  for mover in movers {
+    if not reached.covers(mover) { reached.add(mover) }
+  }
+
+  while has_grown {
+    has_grown = false
+    for _, given in @given {
+      if reached.leads_to(given.slot, given.to) {
+        reached.add(given.to)
+        has_grown = true
+      }
+    }
+  }
+
+  reached
+}
+
 // The needs of the pallets that a search has reached.
 pub type Reached { least_needs: List<Limits> = [] }
 

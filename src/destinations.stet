@@ -1,6 +1,7 @@
 // Chooses where to take the pallets that can't stay where they are.
 import ./allocation { Allocation, Given, Reached }
-import ./movers { Mover, is_within, mover_at }
+import ./homes
+import ./movers { Mover, mover_at }
 import ./moves { Destinations }
 import ./racks { Racks }
 import ./warehouse { Limits, PalletId, Slot, SlotId, Warehouse }
@@ -31,10 +32,10 @@ pub fn choose(warehouse: Warehouse, racks: Racks) -> Destinations {
     loop {
       // Those that have to move after all have a claim to their recorded slots too, so start again.
       allocation = with_helpers(free, movers, allocation.left_out, helpers)
-      if allocation.left_out.all(mover => lost_home(allocation, mover) is none) { break }
+      if not homes.are_any_lost(allocation) { break }
 
       // This changes who is left out, and those that now have a slot may need fewer helpers.
-      restore_homes(edit allocation, movers)
+      homes.restore(edit allocation, movers)
       needed = put_back_spare(edit allocation, helpers)
       if needed.size == helpers.size { break }
       helpers = needed
@@ -75,46 +76,6 @@ fn safe_strays(warehouse: Warehouse, racks: Racks, sizes: [Limits]) -> List<Give
     if not warehouse.can_hold(id, pallet) or warehouse.record(pallet).booked.has(id) { return none }
     Given { slot, to: mover_at(id, pallet, warehouse, sizes) else panic("it fits its own slot") }
   })
-}
-
-// Returns a recorded slot that can hold the pallet, but was given to an overloaded one that isn't
-// booked there.
-fn lost_home(allocation: Allocation, mover: Mover) -> SlotId? {
-  mover.homes.first_where(home => {
-    allocation.given.get(home) is some(given)
-      and is_within(mover.needs, given.slot.limits)
-      and not given.to.is_helper
-      and not given.to.homes.has(home)
-  })
-}
-
-// Changes which pallets are left out, but not how many, so that none of them has lost its home.
-// `movers` are all of the overloaded pallets, in the order of their turns.
-fn restore_homes(edit allocation: Allocation, movers: [Mover]) {
-  // A search that fails reaches every pallet that competes for the same room.
-  var rivals = Set<PalletId>(), reached = Reached()
-  for mover in allocation.left_out.filter(mover => lost_home(allocation, mover) is not none) {
-    if allocation.send(mover, edit reached) { panic("the trial found no room for this one") }
-    rivals.add(mover.pallet)
-  }
-
-  // These all take their turns again, and this time the slots that were cleared are free.
-  contested =
-    allocation.given.filter((_, given) => not given.to.is_helper and reached.covers(given.to))
-  for slot, given in contested {
-    rivals.add(given.to.pallet)
-    allocation.release(slot)
-  }
-
-  allocation.left_out.retain(mover => not rivals.has(mover.pallet))
-  allocation.place(movers.filter(mover => rivals.has(mover.pallet)))
-
-  // That misses a home that was still taken as the turns began, and changed hands during them.
-  for at in 0..allocation.left_out.size {
-    while lost_home(allocation, allocation.left_out[at]) is some(home) {
-      swap(edit allocation.left_out[at], edit allocation.given[home].to)
-    }
-  }
 }
 
 // Returns strays that make as much room as all of them could, and of which none can be spared. A
