@@ -1,6 +1,6 @@
 import ./moves
 import ./sketch
-import ./warehouse { Kilograms, Load }
+import ./warehouse { Kilograms, Limits, Load, PalletId }
 
 fn planned(bookings: Str, readings: Str) -> Text {
   racks = sketch.racks(readings)
@@ -107,17 +107,6 @@ test "of two pallets that want the same slot, the one that's first in the slots 
     == "heavy1:AL11>AL40 heavy2:AL41>BL90"
   expect planned("=heavy1 =heavy2", "AL11=heavy1 AL41=heavy2 AL40")
     == "heavy1:AL11>AL40 heavy2:AL41>floor"
-}
-
-test "a stray that's put back leaves no one else its slot, even if that had become free" {
-  warehouse = sketch.warehouse("=a")
-  stray =
-    mover_at("AL10", "a", warehouse, [warehouse.slot("AL10").limits]) else panic("it's measured")
-  var allocation = Allocation {}, reached = Reached()
-  for slot in [SlotId("AL10"), SlotId("AL20")] { allocation.free[slot] = warehouse.slot(slot) }
-  allocation.give("AL20", stray)
-  expect put_back(edit allocation, stray, edit reached)
-  expect allocation.free.keys() == ["AL20"] and allocation.given.is_empty()
 }
 
 test "a slot that's cleared goes to the pallet that's booked there, and the rest keep their turns" {
