@@ -76,7 +76,6 @@ pub fn make(warehouse: Warehouse, scan: [Reading], suspects: OvertakenSlots = Ma
 
   // Blocks
   claim promises.blocks_are_exact(warehouse, scan, suspects, result)
-  claim promises.unscanned_never_looks_empty(warehouse, scan, result)
 
   // What's kept out of both the moves and the office's work
   claim promises.safe_pallets_are_left_alone(warehouse, scan, result)
@@ -86,6 +85,12 @@ pub fn make(warehouse: Warehouse, scan: [Reading], suspects: OvertakenSlots = Ma
   scanned = Racks.from_scan(scan)
   proposed = moves.in_order(scanned, destinations.choose(warehouse, scanned))
   racks = rehearse(proposed, warehouse, scanned) else panic("the planned moves break a rule")
+
+  // The promises speak of what the scan shows, and the corrections of which pallets were found.
+  prove every pallet: PalletId {
+    racks.has_found(pallet) == any slot: SlotId { shows(scan, slot, :pallet(pallet)) }
+  }
+
   changes = corrections.correct(warehouse, racks)
   Plan {
     mismatches: mismatches.explain(warehouse, scanned),

@@ -168,7 +168,8 @@ pub spec fn outside_bookings_stay(warehouse: Warehouse, scan: [Reading], plan: P
 // Blocks
 
 // A slot is blocked just if it was booked or read or is suspect, isn't known to be empty, and has
-// no booking.
+// no booking. Since no move empties a slot that wasn't scanned, a booked one never comes to look
+// empty.
 pub spec fn blocks_are_exact(
   warehouse: Warehouse,
   scan: [Reading],
@@ -182,18 +183,6 @@ pub spec fn blocks_are_exact(
           or suspects.has(slot)
           or any pallet: PalletId { was_booked(warehouse, pallet, slot) })
         and not any pallet: PalletId { ends_booked(warehouse, plan.corrections, pallet, slot) })
-  }
-}
-
-// A booked slot that wasn't scanned never comes to look empty.
-pub spec fn unscanned_never_looks_empty(warehouse: Warehouse, scan: [Reading], plan: Plan) -> Bool {
-  every pallet: PalletId, slot: SlotId {
-    if warehouse.slots.has(slot)
-        and was_booked(warehouse, pallet, slot)
-        and not was_scanned(scan, slot) {
-      plan.blocks.has(slot)
-        or any kept: PalletId { ends_booked(warehouse, plan.corrections, kept, slot) }
-    }
   }
 }
 

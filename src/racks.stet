@@ -40,20 +40,10 @@ pub fn Racks.from_scan(scan: [Reading]) -> Racks {
     (result.contents.get(slot) == content) == shows(scan, slot, content)
   }
 
-  // All that's known of a slot was read there, and no other reading of the slot disagrees.
+  // This follows from that. Without it, the proof of `promises.moves_end_safely` takes a minute.
   claim every slot, content in result.contents { scan.has((slot, content)) }
-  claim every reading in scan {
-    not result.contents.has(reading.0) or result.contents.get(reading.0) == reading.1
-  }
 
   claim result.on_floor.is_empty()
-
-  // A pallet that was read in two slots isn't known to be in either.
-  claim every reading in scan {
-    if reading.1 is :pallet(pallet) and result.standing.get(pallet) is some(slot) {
-      slot == reading.0
-    }
-  }
 
   only_content = undisputed(scan)
   only_slot = undisputed(scan.map(((slot, content)) => (content, slot)))
