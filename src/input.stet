@@ -15,9 +15,6 @@ const empty_word = "EMPTY"
 
 const example_time = "2027-01-06 09:30:00"
 
-// A scan that has failed mustn't pass for one of racks that are in order.
-const no_readings = "there are no readings"
-
 // Spreadsheets and scanners leave no-break spaces and invisible marks around what they write.
 fn visible_part(text: Str) -> Str {
   unicode.trim_where(text, char => char.is_space() or unicode.is_default_ignorable(char))
@@ -106,9 +103,17 @@ fn listed_slot(label: Str, slots: Map<SlotId, Slot>) -> SlotId {
   slot
 }
 
-fn listed_place(label: Str, slots: Map<SlotId, Slot>, outside: Set<SlotId>) -> SlotId {
+// Where a cell of the records or of the log says that a pallet is.
+type Whereabouts = blank | slot(SlotId) | outside(SlotId)
+
+fn parse_whereabouts(label: Str, slots: Map<SlotId, Slot>, outside: Set<SlotId>) -> Whereabouts {
+  if label.is_empty() { return :blank }
   place = SlotId(label)
-  if outside.has(place) { place } else { listed_slot(label, slots) }
+  if outside.has(place) { :outside(place) } else { :slot(listed_slot(label, slots)) }
+}
+
+fn Whereabouts.in_racks(take self) -> SlotId? {
+  if take self is :slot(slot) { slot } else { none }
 }
 
 fn parse_pallet(label: Str) -> PalletId {
@@ -199,8 +204,8 @@ pub fn read_records(
     blank = Record { load: Load { height: none, weight: none }, booked: [] }
     edit record = records.get_or_insert(parse_pallet(row.pallet.text), blank)
     add_measures(edit record.load, row)
-    if not row.slot.text.is_empty() {
-      record.booked.push(listed_place(row.slot.text, slots, outside))
+    if parse_whereabouts(row.slot.text, slots, outside) is :slot(place) | :outside(place) {
+      record.booked.push(place)
     }
   })
 
@@ -217,6 +222,29 @@ spec fn is_printable_reading(reading: Reading) -> Bool {
 }
 
 // A row with no pallet is a line of the count sheet that nobody filled in, so it's not a reading.
+fn parse_reading(slot_label: Str, pallet_label: Str, slots: Map<SlotId, Slot>) -> Reading? {
+  slot = listed_slot(slot_label, slots)
+  if pallet_label.is_empty() { none } else { (slot, parse_content(pallet_label)) }
+}
+
+fn parse_content(label: Str) -> Content {
+  if label.equals_no_case_ascii(empty_word) { :empty } else { :pallet(PalletId(label)) }
+}
+
+// A scan that has failed mustn't pass for one of racks that are in order, so it needs a reading.
+fn all_readings<Row: csv.Csv + Owned, T: Owned>(
+  text: Str,
+  reading_in: fn(Row) -> T? fails BadInput,
+) -> List<T> {
+  var scan = List<T>()
+  each_row<Row>(text, row => {
+    if reading_in(row) is some(reading) { scan.push(reading) }
+  })
+
+  if scan.is_empty() { fail BadInput { message: "there are no readings" } }
+  scan
+}
+
 pub fn read_scan(text: Str, slots: Map<SlotId, Slot>) -> List<Reading> {
   claim if succeeds {
     every reading in result { is_printable_reading(reading) and slots.has(reading.0) }
@@ -224,18 +252,7 @@ pub fn read_scan(text: Str, slots: Map<SlotId, Slot>) -> List<Reading> {
 
   claim if succeeds { not result.is_empty() }
 
-  var scan = List<Reading>()
-  each_row<ScanRow>(text, row => {
-    slot = listed_slot(row.slot.text, slots)
-    if not row.pallet.text.is_empty() { scan.push((slot, parse_content(row.pallet.text))) }
-  })
-
-  if scan.is_empty() { fail BadInput { message: no_readings } }
-  scan
-}
-
-fn parse_content(label: Str) -> Content {
-  if label.equals_no_case_ascii(empty_word) { :empty } else { :pallet(PalletId(label)) }
+  all_readings<ScanRow, Reading>(text, row => parse_reading(row.slot.text, row.pallet.text, slots))
 }
 
 // Reads the scan as `read_scan` does, but each reading needs a time. Other rows may leave it blank.
@@ -248,19 +265,13 @@ pub fn read_timed_scan(text: Str, slots: Map<SlotId, Slot>) -> List<TimedReading
 
   claim if succeeds { not result.is_empty() }
 
-  var scan = List<TimedReading>()
-  each_row<TimedScanRow>(text, row => {
-    slot = listed_slot(row.slot.text, slots)
-    if not row.pallet.text.is_empty() {
-      content = parse_content(row.pallet.text)
-      scan.push(TimedReading { time: parse_time(row.time.text), slot, content })
-    } else if not row.time.text.is_empty() {
-      _ = parse_time(row.time.text)
-    }
+  all_readings<TimedScanRow, TimedReading>(text, row => {
+    reading = parse_reading(row.slot.text, row.pallet.text, slots)
+    if reading is none and row.time.text.is_empty() { return none }
+    taken_at = parse_time(row.time.text)
+    (slot, content) = try take reading
+    TimedReading { time: taken_at, slot, content }
   })
-
-  if scan.is_empty() { fail BadInput { message: no_readings } }
-  scan
 }
 
 // Returns the movements in the order of the file.
@@ -282,16 +293,12 @@ pub fn read_movements(
     log.push(Movement {
       time: parse_time(row.time.text),
       pallet: parse_pallet(row.pallet.text),
-      from: slot_or_outside(row.from.text, slots, outside),
-      to: slot_or_outside(row.to.text, slots, outside),
+      from: parse_whereabouts(row.from.text, slots, outside).in_racks(),
+      to: parse_whereabouts(row.to.text, slots, outside).in_racks(),
     })
   })
 
   log
-}
-
-fn slot_or_outside(label: Str, slots: Map<SlotId, Slot>, outside: Set<SlotId>) -> SlotId? {
-  if label.is_empty() or outside.has(SlotId(label)) { none } else { listed_slot(label, slots) }
 }
 
 // All times are on one clock, so it does no harm to take that for UTC.
