@@ -6,20 +6,18 @@ const slots_header = "slot,aisle,side,bay,level,max_height_mm,max_weight_kg\n"
 const records_header = "pallet,slot,height_mm,weight_kg\n"
 
 fn two_slots() -> Map<SlotId, Slot> {
-  read_slots(slots_header + "S1,A,L,1,0,1800,1000\nS2,B,right,2,3,1200,512.5\n")
+  slots_in("S1,A,L,1,0,1800,1000\nS2,B,right,2,3,1200,512.5\n")
 }
 
-fn slots_error(rows: Str) -> Text {
-  _ = read_slots(slots_header + rows) catch e { return e.message }
+// Returns the message with which `attempt` refuses its input.
+fn refusal<T: Owned>(attempt: fn() -> T fails BadInput) -> Text {
+  _ = attempt() catch e { return e.message }
   "accepted"
 }
+
+fn slots_in(rows: Str) -> Map<SlotId, Slot> { read_slots(slots_header + rows) }
 
 fn records(rows: Str) -> Map<PalletId, Record> { read_records(records_header + rows, two_slots()) }
-
-fn records_error(rows: Str) -> Text {
-  _ = records(rows) catch e { return e.message }
-  "accepted"
-}
 
 test "a slot has a place and limits" {
   expect two_slots().get("S2") == Slot {
@@ -41,42 +39,46 @@ test "a missing column is refused, even with no rows" {
 }
 
 test "a slot that can't be trusted is refused" {
-  expect slots_error("S1,A,L,1,0,9,9\nS1,A,L,2,0,9,9\n") == "line 3: slot S1 is listed twice"
-  expect slots_error("S1,A,L,1,0,9,9\nS2,A,left,01,0,9,9\n")
+  expect refusal(() => slots_in("S1,A,L,1,0,9,9\nS1,A,L,2,0,9,9\n"))
+    == "line 3: slot S1 is listed twice"
+  expect refusal(() => slots_in("S1,A,L,1,0,9,9\nS2,A,left,01,0,9,9\n"))
     == "line 3: slots S1 and S2 have the same aisle, side, bay and level"
-  expect slots_error("S1,A,up,1,0,9,9\n") == "line 2: side must be L or R"
-  expect slots_error(",A,L,1,0,9,9\n") == "line 2: slot can't be blank"
-  expect slots_error("S1,A,L,1,0,9,\n")
+  expect refusal(() => slots_in("S1,A,up,1,0,9,9\n")) == "line 2: side must be L or R"
+  expect refusal(() => slots_in(",A,L,1,0,9,9\n")) == "line 2: slot can't be blank"
+  expect refusal(() => slots_in("S1,A,L,1,0,9,\n"))
     == "line 2: max_weight_kg is empty, but must be a number with at most 3 decimal places"
-  expect slots_error("S1,A,L,1,0,-9,9\n") == "line 2: max_height_mm must be at least 0"
-  expect slots_error("S1,A,L,1,0,9\n")
+  expect refusal(() => slots_in("S1,A,L,1,0,-9,9\n")) == "line 2: max_height_mm must be at least 0"
+  expect refusal(() => slots_in("S1,A,L,1,0,9\n"))
     == "line 2: a row has a different number of cells than the header"
 }
 
 test "a side is L, R, left or right, in any case, and nothing else" {
   for (side, expected) in [("l", Side.left), ("LEFT", :left), ("R", :right), ("Right", :right)] {
-    expect read_slots(slots_header + "S1,A,{side},1,0,9,9\n")["S1"].place.side == expected
+    expect slots_in("S1,A,{side},1,0,9,9\n")["S1"].place.side == expected
   }
 
   other = each("a", "b", "0", "1", "le", "lr", "lh", "rh", "rear", "lefts", "odd", "even")
-  expect slots_error("S1,A,{other},1,0,9,9\n") == "line 2: side must be L or R"
+  expect refusal(() => slots_in("S1,A,{other},1,0,9,9\n")) == "line 2: side must be L or R"
 }
 
 test "a record that can't be trusted is refused" {
-  expect records_error("P1,S9,1,1\n") == "line 2: slot S9 isn't in the slots file"
-  expect records_error("empty,S1,1,1\n")
+  expect refusal(() => records("P1,S9,1,1\n")) == "line 2: slot S9 isn't in the slots file"
+  expect refusal(() => records("empty,S1,1,1\n"))
     == "line 2: a pallet can't be called EMPTY, which marks an empty slot"
-  expect records_error("P\u{1b}1,S1,1,1\n") == "line 2: pallet can't have control characters"
-  expect records_error("P1,S1,1,-1\n") == "line 2: weight_kg must be at least 0"
-  expect records_error("P1,S1,1,\"1,200\"\n")
+  expect refusal(() => records("P\u{1b}1,S1,1,1\n"))
+    == "line 2: pallet can't have control characters"
+  expect refusal(() => records("P1,S1,1,-1\n")) == "line 2: weight_kg must be at least 0"
+  expect refusal(() => records("P1,S1,1,\"1,200\"\n"))
     == "line 2: weight_kg must be a number with at most 3 decimal places"
 }
 
 test "a label is refused if it has a character that's unsafe to print" {
   label = "A{each("\u{1b}", "\t", "\u{7f}", "\u{9b}", "\u{2028}", "\u{202e}")}1"
-  expect slots_error("{label},A,L,1,0,9,9\n") == "line 2: slot can't have control characters"
-  expect slots_error("S1,{label},L,1,0,9,9\n") == "line 2: aisle can't have control characters"
-  expect records_error("P1,{label},1,1\n") == "line 2: slot can't have control characters"
+  expect refusal(() => slots_in("{label},A,L,1,0,9,9\n"))
+    == "line 2: slot can't have control characters"
+  expect refusal(() => slots_in("S1,{label},L,1,0,9,9\n"))
+    == "line 2: aisle can't have control characters"
+  expect refusal(() => records("P1,{label},1,1\n")) == "line 2: slot can't have control characters"
   expect read_scan("slot,pallet\nS1,{label}\n", two_slots()) fails BadInput {
     message: "line 2: pallet can't have control characters",
   }
@@ -114,14 +116,13 @@ test "a scan of a slot that doesn't exist is refused" {
 }
 
 test "aisles are in the order that they're first listed, and not the alphabet's" {
-  slots =
-    read_slots(slots_header + "S1,Z,L,1,0,9,9\nS2,A,L,1,0,9,9\nS3,Z,r,1,0,9,9\nS4,M,L,1,0,9,9\n")
+  slots = slots_in("S1,Z,L,1,0,9,9\nS2,A,L,1,0,9,9\nS3,Z,r,1,0,9,9\nS4,M,L,1,0,9,9\n")
   expect slots.map((_, slot) => slot.place.aisle) == [0, 1, 0, 2]
 }
 
 test "labels are compared exactly, apart from the spaces around them" {
   expect records("p1,S1,1,1\n P1 ,S2,1,1\nP01,,1,1\n").keys() == ["p1", "P1", "P01"]
-  expect records_error("P1,s1,1,1\n") == "line 2: slot s1 isn't in the slots file"
+  expect refusal(() => records("P1,s1,1,1\n")) == "line 2: slot s1 isn't in the slots file"
 }
 
 test "only the word EMPTY makes a slot empty" {
@@ -130,8 +131,8 @@ test "only the word EMPTY makes a slot empty" {
 }
 
 test "a measure is never rounded, and a column is never chosen from two" {
-  expect records_error("P1,S1,1500.5,1\n") == "line 2: height_mm must be a whole number"
-  expect records_error("P1,S1,1,500.0004\n")
+  expect refusal(() => records("P1,S1,1500.5,1\n")) == "line 2: height_mm must be a whole number"
+  expect refusal(() => records("P1,S1,1,500.0004\n"))
     == "line 2: weight_kg must be a number with at most 3 decimal places"
   expect read_scan("slot,pallet,Pallet\nS1,EMPTY,P1\n", two_slots()) fails BadInput {
     message: "line 1: two columns have the same name",
@@ -251,18 +252,8 @@ const bad_time = "line 2: time must be a real date and time, written like 2027-0
 
 fn log(rows: Str) -> List<Movement> { read_movements("time,pallet,from,to\n" + rows, two_slots()) }
 
-fn log_error(rows: Str) -> Text {
-  _ = log(rows) catch e { return e.message }
-  "accepted"
-}
-
 fn timed_scan(rows: Str) -> List<TimedReading> {
   read_timed_scan("slot,pallet,time\n" + rows, two_slots())
-}
-
-fn timed_scan_error(rows: Str) -> Text {
-  _ = timed_scan(rows) catch e { return e.message }
-  "accepted"
 }
 
 test "a movement's ends may be outside the racks, or the same" {
@@ -293,7 +284,7 @@ test "a movement that can't be trusted is refused" {
     ("P1,S\u{202e}1,S2", "from can't have control characters"),
     ("P1,S1,S\u{9b}2", "to can't have control characters"),
   ] {
-    expect log_error("2027-01-06 09:30:00,{cells}\n") == "line 2: {message}"
+    expect refusal(() => log("2027-01-06 09:30:00,{cells}\n")) == "line 2: {message}"
   }
 }
 
@@ -321,29 +312,26 @@ test "a time has to be real, and written in just one way" {
     "2027-01-06 09:60:00",
     "2027-06-30 23:59:60",
   ] {
-    expect log_error("{written},P1,S1,S2\n") == bad_time
-    expect timed_scan_error("S1,P1,{written}\n") == bad_time
-    expect timed_scan_error("S1,,{written}\n") == bad_time
+    expect refusal(() => log("{written},P1,S1,S2\n")) == bad_time
+    expect refusal(() => timed_scan("S1,P1,{written}\n")) == bad_time
+    expect refusal(() => timed_scan("S1,,{written}\n")) == bad_time
   }
 
-  expect log_error("2028-02-29 00:00:00,P1,,\n9999-12-31T23:59:59,P1,,\n") == "accepted"
+  expect refusal(() => log("2028-02-29 00:00:00,P1,,\n9999-12-31T23:59:59,P1,,\n")) == "accepted"
 }
 
 test "each reading and movement needs a time, but a row that nobody filled in doesn't" {
   expect timed_scan("S1,,\nS1,,2027-01-06 09:00:00\nS2,empty,2027-01-06 09:30:00\n")
     == [TimedReading { time: half_past_nine, slot: "S2", content: :empty }]
-  expect timed_scan_error("S1,{each("P1", "EMPTY")},\n") == bad_time
-  expect log_error(",P1,S1,S2\n") == bad_time
-  expect timed_scan_error("S9,,\n") == "line 2: slot S9 isn't in the slots file"
+  expect refusal(() => timed_scan("S1,{each("P1", "EMPTY")},\n")) == bad_time
+  expect refusal(() => log(",P1,S1,S2\n")) == bad_time
+  expect refusal(() => timed_scan("S9,,\n")) == "line 2: slot S9 isn't in the slots file"
   expect read_timed_scan("slot,pallet\n", two_slots()) fails BadInput {
     message: "there's no time column",
   }
 }
 
-fn outside_error(name: Text) -> Text {
-  _ = read_outside(["DOCK", name], two_slots()) catch e { return e.message }
-  "accepted"
-}
+fn dock_and(name: Text) -> Set<SlotId> { read_outside(["DOCK", name], two_slots()) }
 
 test "names outside the racks are read as labels are, and may be repeated" {
   expect read_outside([" DOCK\t", "\u{a0}DOCK\u{200b}", "dock", "s1", "Lane 1"], two_slots()).keys()
@@ -351,10 +339,11 @@ test "names outside the racks are read as labels are, and may be repeated" {
 }
 
 test "a name outside the racks is refused if it's blank, unsafe to print or a slot's" {
-  expect outside_error(each("", " ", "\u{a0}\u{200b}")) == "--outside can't be blank"
-  expect outside_error("A{each("\u{1b}", "\t", "\u{7f}", "\u{9b}", "\u{2028}", "\u{202e}")}1")
-    == "--outside can't have control characters"
-  expect outside_error(each("S2", " S2\u{200b}")) == "--outside S2 is in the slots file"
+  expect refusal(() => dock_and(each("", " ", "\u{a0}\u{200b}"))) == "--outside can't be blank"
+  expect refusal(
+    () => dock_and("A{each("\u{1b}", "\t", "\u{7f}", "\u{9b}", "\u{2028}", "\u{202e}")}1")
+  ) == "--outside can't have control characters"
+  expect refusal(() => dock_and(each("S2", " S2\u{200b}"))) == "--outside S2 is in the slots file"
 }
 
 fn dock() -> Set<SlotId> { read_outside(["DOCK"], two_slots()) }
