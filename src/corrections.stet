@@ -11,8 +11,13 @@ pub spec fn was_booked(warehouse: Warehouse, pallet: PalletId, slot: SlotId) -> 
   warehouse.records.get(pallet) is some(record) and record.booked.has(slot)
 }
 
-// The pallet was booked at this place, which is outside the racks, and at no other such.
-pub spec fn is_only_booking_outside(warehouse: Warehouse, pallet: PalletId, place: SlotId) -> Bool {
+// The records book the pallet at this place, and at no other that's outside the racks. This is
+// about the records alone, whatever the scan shows.
+pub spec fn was_booked_outside_only_at(
+  warehouse: Warehouse,
+  pallet: PalletId,
+  place: SlotId,
+) -> Bool {
   was_booked(warehouse, pallet, place)
     and not warehouse.slots.has(place)
     and every other in warehouse.records[pallet].booked {
@@ -91,7 +96,7 @@ pub fn correct(warehouse: Warehouse, racks: Racks) -> Corrections {
 
   // A pallet that wasn't found keeps its one booking outside the racks.
   claim every pallet: PalletId, place: SlotId {
-    if is_only_booking_outside(warehouse, pallet, place)
+    if was_booked_outside_only_at(warehouse, pallet, place)
         and not racks.contents.has(place)
         and not racks.has_found(pallet) {
       ends_booked(warehouse, result, pallet, place)
@@ -163,8 +168,7 @@ spec fn is_unchecked(warehouse: Warehouse, racks: Racks, pallet: PalletId, slot:
 }
 
 spec fn is_trusted(warehouse: Warehouse, racks: Racks, pallet: PalletId, slot: SlotId) -> Bool {
-  is_unrivaled(warehouse, racks, pallet, slot)
-    or is_only_one_outside(warehouse, racks, pallet, slot)
+  is_unrivaled(warehouse, racks, pallet, slot) or is_trusted_outside(warehouse, racks, pallet, slot)
 }
 
 // The booking is unchecked, and no other such has the same pallet or the same slot.
@@ -178,8 +182,8 @@ spec fn is_unrivaled(warehouse: Warehouse, racks: Racks, pallet: PalletId, slot:
     })
 }
 
-// The booking is unchecked, and is the pallet's only such outside the racks.
-spec fn is_only_one_outside(
+// The booking is unchecked, and is the pallet's only such outside the racks, so it's kept.
+spec fn is_trusted_outside(
   warehouse: Warehouse,
   racks: Racks,
   pallet: PalletId,
@@ -223,12 +227,12 @@ fn trusted_bookings(warehouse: Warehouse, racks: Racks) -> Map<PalletId, SlotId>
   var trusted = unrivaled(bookings)
 
   // A booking outside the racks may share its place, and outranks an unchecked one in a slot.
-  outside = only_ones_outside(bookings, warehouse)
+  outside = trusted_outside(bookings, warehouse)
   for pallet, place in outside {
     invariant every done: PalletId, slot: SlotId {
       (trusted.get(done) == slot)
         == (is_unrivaled(warehouse, racks, done, slot)
-          or (not _rest.has(done) and is_only_one_outside(warehouse, racks, done, slot)))
+          or (not _rest.has(done) and is_trusted_outside(warehouse, racks, done, slot)))
     }
 
     trusted[pallet] = place
@@ -237,6 +241,7 @@ fn trusted_bookings(warehouse: Warehouse, racks: Racks) -> Map<PalletId, SlotId>
   trusted
 }
 
+// Of the unchecked bookings, returns those that meet `is_unrivaled`.
 fn unrivaled(bookings: [(PalletId, SlotId)]) -> Map<PalletId, SlotId> {
   claim every pallet: PalletId, slot: SlotId {
     (result.get(pallet) == slot)
@@ -248,10 +253,8 @@ fn unrivaled(bookings: [(PalletId, SlotId)]) -> Map<PalletId, SlotId> {
   undisputed(bookings).filter((pallet, slot) => only_pallet.get(slot) == pallet)
 }
 
-fn only_ones_outside(
-  bookings: [(PalletId, SlotId)],
-  warehouse: Warehouse,
-) -> Map<PalletId, SlotId> {
+// Of the unchecked bookings, returns those that meet `is_trusted_outside`.
+fn trusted_outside(bookings: [(PalletId, SlotId)], warehouse: Warehouse) -> Map<PalletId, SlotId> {
   claim every pallet: PalletId, place: SlotId {
     (result.get(pallet) == place)
       == (bookings.has((pallet, place))

@@ -20,6 +20,8 @@ data Options {
   show: List<View>,      // what to print: the last given, or all. csv is for a stock system
 }
 
+// One view is printed. `show` is a list only because `main` refuses a repeat of any option that
+// isn't one. It has to for --movements, but --show may be repeated, and then the last one counts.
 type View = all | drivers | office | csv
 
 Options is cli.Cli {

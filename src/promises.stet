@@ -1,6 +1,6 @@
 // What a plan promises, by subject. plan.stet claims each of these. They're only for proofs, and
 // take what's in the racks from the scan and the moves alone, by way of replay.stet.
-import ./corrections { ends_booked, is_only_booking_outside, was_booked }
+import ./corrections { ends_booked, was_booked_outside_only_at, was_booked }
 import ./movements { Movement, TimedReading }
 import ./plan { Plan }
 import ./racks { Content, Reading, shows, was_scanned }
@@ -156,7 +156,7 @@ pub spec fn unchecked_records_stay(warehouse: Warehouse, scan: [Reading], plan: 
 // share the place. If it has no other booking, it needs no correction.
 pub spec fn outside_bookings_stay(warehouse: Warehouse, scan: [Reading], plan: Plan) -> Bool {
   every pallet: PalletId, place: SlotId {
-    if is_only_booking_outside(warehouse, pallet, place)
+    if was_booked_outside_only_at(warehouse, pallet, place)
         and not was_scanned(scan, place)
         and every slot: SlotId { not shows(scan, slot, :pallet(pallet)) } {
       ends_booked(warehouse, plan.corrections, pallet, place)
