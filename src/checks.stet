@@ -1,4 +1,5 @@
 // Lists what the files can't settle, so that someone can go and look.
+import ./bookings { Bookings }
 import ./corrections { Corrections }
 import ./racks { Content, Racks, Reading }
 import ./sifting { Overtaken, OvertakenSlots }
@@ -15,39 +16,16 @@ pub type Check =
   | unmeasured_on_floor(PalletId)
   | missing(PalletId)
 
-// `racks` is how they'll be after the moves. Slots come first, in the order of the slots file.
-pub fn find(
+// Returns the checks of the slots, in the order of the slots file. `racks` is how they'll be after
+// the moves.
+pub fn of_slots(
   warehouse: Warehouse,
   scan: [Reading],
   suspects: OvertakenSlots,
   racks: Racks,
-  corrections: Corrections,
+  bookings: Bookings,
 ) -> List<Check> {
-  var readings = Map<SlotId, Set<Content>>()
-  for (slot, content) in scan {
-    if not racks.contents.has(slot) { readings.get_or_insert(slot, Set()).add(content) }
-  }
-
-  var released = Set<SlotId>(), kept = Map<SlotId, PalletId>(), of_pallets = List<Check>()
-  for pallet, record in warehouse.records {
-    correction = corrections.get(pallet)
-    for slot in record.booked {
-      if correction is some(change) and change.to != slot {
-        released.add(slot)
-      } else {
-        kept[slot] = pallet
-      }
-    }
-
-    if correction is some(change) and change.to is none and not racks.has_found(pallet) {
-      of_pallets.push(:missing(pallet))
-    }
-
-    if racks.on_floor.has(pallet) and (record.load.height is none or record.load.weight is none) {
-      of_pallets.push(:unmeasured_on_floor(pallet))
-    }
-  }
-
+  doubtful = readings_in_doubt(scan, racks)
   var checks = List<Check>()
   for slot, _ in warehouse.slots {
     if racks.contents.get(slot) is some(content) {
@@ -58,20 +36,30 @@ pub fn find(
       continue
     }
 
-    if readings.get(slot) is some(contents) {
+    if doubtful.get(slot) is some(contents) {
       checks.push(doubt(slot, contents.keys()))
     } else if suspects.get(slot) is some(overtaken) {
       checks.push(:suspect(slot, overtaken))
-    } else if released.has(slot) {
+    } else if bookings.released.has(slot) {
       checks.push(:unscanned(slot))
     }
 
-    if kept.get(slot) is some(pallet) and warehouse.is_overloaded(slot, pallet) {
+    if bookings.after.get(slot) is some(pallet) and warehouse.is_overloaded(slot, pallet) {
       checks.push(:maybe_overloaded(slot, pallet))
     }
   }
 
-  checks + of_pallets
+  checks
+}
+
+// Returns what each slot was read as, if it was read but isn't known.
+fn readings_in_doubt(scan: [Reading], racks: Racks) -> Map<SlotId, Set<Content>> {
+  var readings = Map<SlotId, Set<Content>>()
+  for (slot, content) in scan {
+    if not racks.contents.has(slot) { readings.get_or_insert(slot, Set()).add(content) }
+  }
+
+  readings
 }
 
 fn unbookable(slot: SlotId, pallet: PalletId, warehouse: Warehouse) -> Check? {
@@ -86,4 +74,16 @@ fn doubt(slot: SlotId, take contents: List<Content>) -> Check {
   } else {
     :conflicting(slot, contents)
   }
+}
+
+// Returns the checks of the pallets that will be in no slot, in the order of the records.
+pub fn of_pallets(warehouse: Warehouse, racks: Racks, corrections: Corrections) -> List<Check> {
+  warehouse.records.filter_map((pallet, record) => {
+    if racks.on_floor.has(pallet) and (record.load.height is none or record.load.weight is none) {
+      return Check.unmeasured_on_floor(pallet)
+    }
+
+    correction = try corrections.get(pallet)
+    if correction.to is none and not racks.has_found(pallet) { Check.missing(pallet) } else { none }
+  })
 }

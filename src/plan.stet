@@ -1,6 +1,7 @@
 // Turns a scan into moves and corrections. The moves are chosen and then rehearsed, and the
 // corrections are worked out from how the racks end up.
 import ./blocks
+import ./bookings
 import ./checks { Check }
 import ./corrections { Corrections }
 import ./destinations
@@ -8,7 +9,7 @@ import ./mismatches { Mismatch }
 import ./movements { History, Movement, TimedReading }
 import ./moves
 import ./promises
-import ./racks { Move, Racks, Reading, shows }
+import ./racks { Move, Racks, Reading, shows, was_scanned }
 import ./rehearsal { rehearse }
 import ./replay { agrees, holds_after, was_read_or_brought }
 import ./sifting { OvertakenSlots }
@@ -86,19 +87,22 @@ pub fn make(warehouse: Warehouse, scan: [Reading], suspects: OvertakenSlots = Ma
   proposed = moves.in_order(scanned, destinations.choose(warehouse, scanned))
   racks = rehearse(proposed, warehouse, scanned) else panic("the planned moves break a rule")
 
-  // The promises speak of what the scan shows, and the corrections of which pallets were found.
+  // The promises speak of the scan, and the corrections of what's known to be in the racks.
+  prove every slot, _ in racks.contents { was_scanned(scan, slot) }
   prove every pallet: PalletId {
     racks.has_found(pallet) == any slot: SlotId { shows(scan, slot, :pallet(pallet)) }
   }
 
   changes = corrections.correct(warehouse, racks)
+  booked = bookings.once_corrected(warehouse, changes)
   Plan {
     mismatches: mismatches.explain(warehouse, scanned),
     moves: proposed,
     racks,
     corrections: changes,
-    blocks: blocks.slots_to_block(warehouse, scan, suspects, racks, changes),
-    checks: checks.find(warehouse, scan, suspects, racks, changes),
+    blocks: blocks.slots_to_block(warehouse, scan, suspects, racks, booked),
+    checks: checks.of_slots(warehouse, scan, suspects, racks, booked)
+      + checks.of_pallets(warehouse, racks, changes),
   }
 }
 
