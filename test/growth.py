@@ -1,33 +1,18 @@
 #!/usr/bin/env python3
 # Checks that awkward files don't take the built program, $PROGRAM, much longer than plain ones of
 # the same size. It compares processor times, so it doesn't depend on the machine's speed or load.
-import csv
-import os
 import random
-import resource
-import subprocess
 
-LEVELS = [(2000, 1200), (1800, 1000), (1500, 800), (1500, 600), (1200, 500)]
+from common import LEVELS, timed_run, write, write_numbered_slots, write_records
 
 
-def write(name, header, rows):
-    with open(name, "w", newline="") as file:
-        csv.writer(file).writerows([header.split(","), *rows])
-
-
-# Slots are numbered from 0, and `limits` has the height and the weight that each allows.
 def seconds(limits, records, scan):
-    write("slots.csv", "slot,aisle,side,bay,level,max_height_mm,max_weight_kg",
-          [(n, n // 1000, "LR"[n // 500 % 2], n // 5 % 100, n % 5, *limit)
-           for n, limit in enumerate(limits)])
-    write("records.csv", "pallet,slot,height_mm,weight_kg", records)
+    write_numbered_slots(limits)
+    write_records(records)
     write("scan.csv", "slot,pallet", scan)
-
-    before = resource.getrusage(resource.RUSAGE_CHILDREN).ru_utime
-    command = [os.environ["PROGRAM"], "slots.csv", "records.csv", "scan.csv"]
-    done = subprocess.run(command, capture_output=True, text=True, timeout=120)
-    assert done.returncode == 1 and not done.stderr, (done.returncode, done.stderr)
-    return resource.getrusage(resource.RUSAGE_CHILDREN).ru_utime - before
+    done, taken = timed_run()
+    assert done.returncode == 1, done.returncode
+    return taken
 
 
 def compare(name, awkward, plain):

@@ -1,41 +1,25 @@
 #!/usr/bin/env python3
 # Runs the built program, $PROGRAM, on counts of 100,000 slots with as many movements. It compares
 # processor times with a run that has no log, so it doesn't depend on the machine's speed or load.
-import csv
 import datetime
-import os
 import random
-import resource
-import subprocess
+
+from common import timed_run, write, write_numbered_slots, write_records
 
 SIZE = 100_000
 rng = random.Random(1)
-
-
-def write(name, header, rows):
-    with open(name, "w", newline="") as file:
-        csv.writer(file).writerows([header.split(","), *rows])
 
 
 def at(second):
     return datetime.datetime(2026, 12, 31) + datetime.timedelta(seconds=second)
 
 
-def run(*options):
-    before = resource.getrusage(resource.RUSAGE_CHILDREN).ru_utime
-    command = [os.environ["PROGRAM"], "slots.csv", "records.csv", "scan.csv", *options]
-    done = subprocess.run(command, capture_output=True, text=True, timeout=120)
-    assert not done.stderr, done.stderr
-    return done, resource.getrusage(resource.RUSAGE_CHILDREN).ru_utime - before
-
-
 def try_count(name, booked, scan, log, overtaken, exit_code):
-    write("records.csv", "pallet,slot,height_mm,weight_kg",
-          [(pallet, slot, 1000, 400) for slot, pallet in booked.items()])
+    write_records([(pallet, slot, 1000, 400) for slot, pallet in booked.items()])
     write("scan.csv", "slot,pallet,time", rng.sample(scan, len(scan)))
     write("log.csv", "time,pallet,from,to", rng.sample(log, len(log)))
-    _, plain = run()
-    done, seconds = run("--movements", "log.csv")
+    _, plain = timed_run()
+    done, seconds = timed_run("--movements", "log.csv")
     print(f"{name}: {seconds:.2f} s, against {plain:.2f} s")
     assert done.returncode == exit_code, done.stdout[:1000]
     assert done.stdout.splitlines()[1] == f"Movements overtook the scan of {overtaken:,} slots."
@@ -61,8 +45,7 @@ def faultless():
     return racks, scan, log, len(overtaken)
 
 
-write("slots.csv", "slot,aisle,side,bay,level,max_height_mm,max_weight_kg",
-      [(n, n // 1000, "LR"[n // 500 % 2], n // 5 % 100, n % 5, 2000, 1200) for n in range(SIZE)])
+write_numbered_slots([(2000, 1200)] * SIZE)
 
 try_count("nobody makes a mistake", *faultless(), exit_code=0)
 try_count("one label in every reading and movement", {},

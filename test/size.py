@@ -2,28 +2,20 @@
 # Runs the built program, $PROGRAM, on large warehouses. It then carries out the printed moves and
 # posts the printed CSV, and checks the outcome. An argument sets the number of aisles.
 import csv
-import os
 import random
 import re
-import subprocess
 import sys
-import time
+
+from common import LEVELS, timed_run, write, write_records, write_slots
 
 AISLES = int(sys.argv[1]) if len(sys.argv) > 1 else 20
-LEVELS = [(2000, 1200), (1800, 1000), (1500, 800), (1500, 600), (1200, 500)]
 rng = random.Random(1)
 
 
-def write(name, header, rows):
-    with open(name, "w", newline="") as file:
-        csv.writer(file).writerows([header.split(","), *rows])
-
-
 def run(view):
-    command = [os.environ["PROGRAM"], "slots.csv", "records.csv", "scan.csv", "--show", view]
-    done = subprocess.run(command, capture_output=True, text=True)
-    assert done.returncode == 1 and not done.stderr, (done.returncode, done.stderr)
-    return done.stdout.splitlines()
+    done, seconds = timed_run("--show", view, timeout=None)
+    assert done.returncode == 1, done.returncode
+    return done.stdout.splitlines()[1:], seconds
 
 
 def try_warehouse(name, filled, shuffled, scanned, derated=0):
@@ -49,15 +41,11 @@ def try_warehouse(name, filled, shuffled, scanned, derated=0):
     def holds(slot, pallet):
         return loads[pallet][0] <= slots[slot][4] and loads[pallet][1] <= slots[slot][5]
 
-    write("slots.csv", "slot,aisle,side,bay,level,max_height_mm,max_weight_kg",
-          [(slot, *facts) for slot, facts in slots.items()])
-    write("records.csv", "pallet,slot,height_mm,weight_kg",
-          [(pallet, slot, *loads[pallet]) for slot, pallet in booked.items()])
+    write_slots([(slot, *facts) for slot, facts in slots.items()])
+    write_records([(pallet, slot, *loads[pallet]) for slot, pallet in booked.items()])
     write("scan.csv", "slot,pallet", [(slot, pallet or "EMPTY") for slot, pallet in racks.items()])
 
-    started = time.monotonic()
-    moves = run("drivers")[1:]
-    seconds = time.monotonic() - started
+    moves, seconds = run("drivers")
 
     overloaded = {pallet for slot, pallet in racks.items() if pallet and not holds(slot, pallet)}
     floor = set()
@@ -79,8 +67,9 @@ def try_warehouse(name, filled, shuffled, scanned, derated=0):
     for slot, pallet in booked.items():
         assert not (pallet in floor and holds(slot, pallet) and racks.get(slot) in overloaded), slot
 
+    postings, _ = run("csv")
     blocked = set()
-    for action, slot, pallet, _ in csv.reader(run("csv")[1:]):
+    for action, slot, pallet, _ in csv.reader(postings):
         if action == "block":
             blocked.add(slot)
         elif action == "unbook":
