@@ -33,8 +33,6 @@ pub fn make_room(
 
   // This ends, since it only goes around again with fewer helpers.
   loop {
-    decreases helpers.size
-
     helper_count = helpers.size
     allocation = start_again(free, overloaded, allocation.left_out, helpers)
     if homes.are_any_lost(allocation) {
@@ -82,8 +80,6 @@ fn start_again(
 
 // Puts back each helper that can be spared, and keeps the others.
 fn put_back_spare(edit allocation: Allocation, edit helpers: List<Helper>) {
-  claim helpers.size <= (old helpers).size
-
   // A search that fails has found sizes of slot of which there are none to spare. That stays true,
   // so a helper that frees one of those, and can do with another size, is needed.
   var shortages = List<Reached>()

@@ -40,7 +40,7 @@ pub fn Racks.from_scan(scan: [Reading]) -> Racks {
     (result.contents.get(slot) == content) == shows(scan, slot, content)
   }
 
-  // This follows from that. Without it, the proof of `promises.moves_end_safely` takes a minute.
+  // This follows from that. Without it, the proof of `plan.make` takes a minute.
   claim every slot, content in result.contents { scan.has((slot, content)) }
 
   claim result.on_floor.is_empty()
