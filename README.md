@@ -80,7 +80,20 @@ so the wrong pallet may have gone. NOTES.md has the exact rules.
 Give `--outside NAME` once for each place that's outside the racks, and the records and the log may
 then name it. It works with every view, with or without `--movements`.
 
-    tmp/pallets slots.csv records.csv scan.csv --outside DOCK --outside STAGE-1
+    tmp/pallets example/slots.csv example/dock-records.csv example/dock-scan.csv \
+      --outside DOCK --outside STAGE-1
+
+Those records book P701 and P702 at the dock, and P703 in a staging lane. The scan finds P701 in the
+racks, so the command prints:
+
+    The scan shows what is in 2 of 16 slots.
+    To do: 0 moves, 1 correction, 0 slots to block, 0 checks.
+
+    WHAT HAPPENED
+      Elsewhere  P701  booked in DOCK  found in A-L-2-1
+
+    OFFICE: post these corrections together, after any moves
+      P701  from DOCK  to A-L-2-1
 
 Such a place holds any number of pallets, of any size, measured or not. The count doesn't cover it, so
 a pallet that's booked there isn't missing, and the place is never blocked, listed for scanning or

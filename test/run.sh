@@ -27,6 +27,10 @@ expect_exit 1 "$PROGRAM" "$example/slots.csv" "$example/records.csv" "$example/t
   --movements "$example/movements.csv"
 diff "$example/movements-report.txt" out
 
+expect_exit 1 "$PROGRAM" "$example/slots.csv" "$example/dock-records.csv" "$example/dock-scan.csv" \
+  --outside DOCK --outside STAGE-1
+diff "$example/dock-report.txt" out
+
 expect_exit 2 "$PROGRAM" "$example/slots.csv" "$example/records.csv" missing
 expect_text err 'no such file or folder'
 
