@@ -55,9 +55,9 @@ To *block* a slot is to mark it in the stock system so that nothing is sent ther
 checked. A slot with no booking looks empty on a driver's screen, so the report asks for a block where
 something may still be standing in one.
 
-To take a pallet to *the floor* is to lift it out of the racks and set it down. It may only wait there
-while its new slot is cleared, as in a swap. But if no room can be made for it, it stays on the floor,
-and has no location in the records.
+To take a pallet to *the floor* is to lift it out of the racks and set it down. Sometimes it just waits
+there while its new slot is cleared, as in a swap. But if no slot is known to hold it, it stays on the
+floor, and has no location in the records.
 
 `--show drivers` and `--show office` print just those parts. `--show csv` prints the blocks and the
 corrections for a stock system, as `action,slot,pallet,after_move`. Its actions are `block`, `unbook`
@@ -175,38 +175,44 @@ full warehouse is slower, and the more so the more sizes of slot it has:
 The proofs about the plan start once the files have been read, and stop at its moves, corrections and
 blocks. They take the scan to be true, and any change since a reading to be in the log. With
 `--movements`, they're about the readings that aren't set aside. A pallet is *found* if it was read in
-a slot, and no other reading contradicts that. The exact claims are in src/promises.stet.
+a slot, and no other reading contradicts that. src/promises.stet has the plan's exact claims.
 
 **These rules are proved** for every input:
-- A slot only counts as empty if every reading of it says so, or a move has emptied it.
+- Just the readings that no other contradicts are used. So a slot only counts as empty if every
+  reading of it says so, or a move has emptied it.
 - A pallet only gets a new booking in the scanned slot where it stands after the moves, and only if
-  its height and weight are known and within the limits. If that slot can hold it, it's booked there.
+  its height and weight are known and within the limits. One that's found is always booked where it
+  then stands, if that slot can hold it.
 - After the corrections, no pallet has two locations, no slot has two pallets, and no booking
   disagrees with what's known to be in the racks or on the floor. A right record isn't touched.
 - A slot that wasn't scanned keeps its booking, unless its pallet was found elsewhere or one of the two
-  was booked twice. If it loses its last booking, it's blocked. No slot that ends up booked, or is
-  known to be empty, is blocked.
+  was booked twice.
+- A slot that ends with no booking, and isn't known to be empty, is blocked if it was booked or read,
+  or if its movement doesn't fit its reading. No other slot is blocked.
 - No place outside the racks is blocked or gets a new booking. A pallet that's booked at just one, and
   isn't found, keeps that booking.
-- Readings are set aside just as described above, and an overtaken one is never taken as true.
+- Readings are set aside just as NOTES.md says, and an overtaken one is never taken as true.
 - No label that's read holds a character that's unsafe to print, each reading and booking names a
   known place, and no report is printed unless the scan has a reading.
-- Given the free slots, a pallet picks its recorded one if that can hold it, and otherwise the nearest
-  that can. Which slots are free, and which pallet picks first, are only tested.
+
+Three single steps are proved too, while the code around them is only tested. A pallet's rows give it
+the largest of each measure. Rounding its measures for the search never changes which sizes of slot
+hold it. Of the slots that are free at its turn, it picks a recorded one that can hold it, and
+otherwise the nearest that can.
 
 **These rules are checked on every run,** by rehearsing the moves before anything is printed. It's
 proved that a plan that gets through keeps them. One that didn't would stop the command with exit code
 101 and no report, and it's only tested that this never happens.
 - Each move takes a pallet from where it is by then, to the floor or to a scanned slot that's empty by
   then and can hold it. With `--movements`, the pallet and the slots all have current readings.
-- No recorded pallet that's found is left in a closed slot, or in one whose limits it's known to be over.
+- No recorded pallet that's found is left in a closed slot, or in one that it's known to overload.
 - A pallet is only moved if it's too much for its slot, or stands safely where it isn't booked.
 - No pallet ends on the floor while a recorded slot that can hold it goes to another overloaded pallet
   that isn't booked there.
 
 **The rest is only tested,** by examples, and against plain models on random warehouses of up to 48
 slots. The scripts in test/ also try the built command on up to 100,000 slots. The tests check that:
-- Each row, measure, time and option is read rightly, and bad ones are refused.
+- Each row, measure, time and option is read rightly, and bad ones are refused with exit code 2.
 - As few pallets as possible are left on the floor, and no safe pallet moves that could have stayed.
 - The mismatches have the right names, the list of checks and its warnings are right, and so is the
   judgment of which movements don't fit their readings.
