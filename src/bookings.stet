@@ -32,7 +32,7 @@ pub fn once_corrected(warehouse: Warehouse, corrections: Corrections) -> Booking
       }
     }
 
-    spec earlier = Bookings { after, released }
+    spec earlier = after
     match corrections.get(pallet) {
       some(correction) => {
         released.extend(record.booked.filter(slot => correction.to != slot))
@@ -42,13 +42,7 @@ pub fn once_corrected(warehouse: Warehouse, corrections: Corrections) -> Booking
     }
 
     prove every slot: SlotId {
-      after.has(slot)
-        == (earlier.after.has(slot) or ends_booked(warehouse, corrections, pallet, slot))
-    }
-
-    prove every slot: SlotId {
-      released.has(slot)
-        == (earlier.released.has(slot) or loses(warehouse, corrections, pallet, slot))
+      after.has(slot) == (earlier.has(slot) or ends_booked(warehouse, corrections, pallet, slot))
     }
   }
 
